@@ -1,0 +1,167 @@
+// Reads a dish from an indented outline. README.md describes the format.
+import unicode
+import ./dish { Dish, Group, Option }
+
+pub data Mistake { line: Int, problem: Problem }
+
+pub type Problem =
+  | no_dish_name
+  | no_groups
+  | no_name
+  | bad_indent
+  | bad_limits
+  | expected_group
+  | group_in_group
+  | repeated_name(Text)
+  | no_options
+  | too_few_options(least: Size, options: Size)
+
+pub fn Problem.message(self) -> Text {
+  match self {
+    :no_dish_name => "the file has to begin with the dish's name, as in \"Dish: Ramen\""
+    :no_groups => "the dish has no groups, such as \"Broth: pick 1\""
+    :no_name => "a name is missing"
+    :bad_indent => "this line's indent doesn't match the lines above it"
+    :bad_limits =>
+      "expected \"pick 1\", \"pick 1 to 3\", \"pick up to 3\", \"pick at least 1\" or \"pick any\""
+    :expected_group =>
+      "expected a group, such as \"Broth: pick 1\", with its options indented below"
+    :group_in_group => "a group can be nested in an option, but not directly in another group"
+    :repeated_name(name) => "\"{name}\" is already listed here"
+    :no_options => "this group has no options indented below it"
+    :too_few_options(least, options) => "this group asks for {least} picks, but only has {options}"
+  }
+}
+
+type Node = dish | group(Size) | option(Size)
+
+// A line that later lines can still be nested in.
+type Level {
+  node: Node,
+  line: Int,
+  indent: Text,
+  child_indent: Text? = none,
+  child_names: Set<Text> = Set(),
+}
+
+// `levels` runs from the dish down to the latest line.
+type Outline { dish: Dish, levels: List<Level> }
+
+pub fn parse(text: Str) -> Dish {
+  var lines = List<(Int, Str)>()
+  for index, line in text.lines() {
+    content = unicode.trim(line)
+    if not content.is_empty() and not content.starts_with("#") { lines.push((index + 1, line)) }
+  }
+
+  (title_line, title) = lines.first() else fail Mistake { line: 1, problem: :no_dish_name }
+  name = dish_name(title) else fail Mistake { line: title_line, problem: :no_dish_name }
+  var outline = Outline {
+    dish: Dish { name },
+    levels: [Level { node: :dish, line: title_line, indent: "", child_indent: "" }],
+  }
+
+  for (line, content) in lines[1..] {
+    outline.add(line, content) catch Problem(problem) { fail Mistake { line, problem } }
+  }
+
+  while not outline.levels.is_empty() { outline.close_level() }
+  outline.dish
+}
+
+fn dish_name(title: Str) -> Text? {
+  (label, rest) = title.cut(':')
+  name = tidy(try rest)
+  if unicode.name_key(label) == "dish" and not name.is_empty() { name } else { none }
+}
+
+// Leaves one space between words, and none around them.
+fn tidy(text: Str) -> Text { unicode.words(text).join(" ") }
+
+fn Outline.add(edit self, line: Int, content: Str) {
+  (indent, rest) = unicode.split_prefix_where(content, c => c.is_space())
+  while @levels.size > 1 and not is_deeper(indent, @levels[@levels.size - 1].indent) {
+    @close_level()
+  }
+
+  edit parent = @levels[@levels.size - 1]
+  if parent.child_indent is some(usual) and usual != indent { fail Problem.bad_indent }
+  parent.child_indent = indent
+
+  (name, limits) = split_heading(rest)
+  if name.is_empty() { fail Problem.no_name }
+  if not parent.child_names.add(unicode.name_key(name)) { fail Problem.repeated_name(name) }
+
+  node = match (parent.node, limits) {
+    (:group(group), none) => add_option(edit @dish, name, group)
+    (:group(_), some(_)) => fail Problem.group_in_group
+    (:dish, some(words)) => add_group(edit @dish, name, none, words)
+    (:option(owner), some(words)) => add_group(edit @dish, name, owner, words)
+    (_, none) => fail Problem.expected_group
+  }
+
+  @levels.push(Level { node, line, indent })
+}
+
+// Indents are compared as text, so that nothing depends on how wide a tab is.
+fn is_deeper(indent: Str, other: Str) -> Bool {
+  indent.size > other.size and indent.starts_with(other)
+}
+
+fn Outline.close_level(edit self) {
+  Level { node, line, .. } = @levels.pop() else panic("a level is open")
+  match node {
+    :dish => if @dish.groups.is_empty() { fail Mistake { line, problem: :no_groups } }
+    :group(index) => {
+      group = @dish.groups[index]
+      if group.options.is_empty() { fail Mistake { line, problem: :no_options } }
+      if group.least > group.options.size {
+        fail Mistake { line, problem: :too_few_options(group.least, group.options.size) }
+      }
+    }
+    :option(_) => {}
+  }
+}
+
+// Returns a line's name and, if it's a group's heading, the words after "pick".
+fn split_heading(content: Str) -> (Text, Text?) {
+  if content.cut_last(':') is (name, some(rest)) {
+    lowered = tidy(rest).lower_ascii()
+    (keyword, limits) = lowered.cut(' ')
+    if keyword == "pick" { return (tidy(name), copy (limits else "")) }
+  }
+
+  (tidy(content), none)
+}
+
+fn add_option(edit dish: Dish, name: Str, group: Size) -> Node {
+  option = dish.options.size
+  dish.options.push(Option { name, group })
+  dish.groups[group].options.push(option)
+  :option(option)
+}
+
+fn add_group(edit dish: Dish, name: Str, owner: Size?, limits: Str) -> Node {
+  (least, most) = parse_limits(limits) else fail Problem.bad_limits
+  dish.groups.push(Group { name, owner, options: [], least, most })
+  :group(dish.groups.size - 1)
+}
+
+fn parse_limits(limits: Str) -> (Size, Size?)? {
+  match limits.words().list() {
+    ["any"] => (0, none)
+    ["at", "least", least] => (try parse_count(least), none)
+    ["up", "to", most] => parse_range("0", most)
+    [least, "to", most] => parse_range(least, most)
+    [count] => parse_range(count, count)
+    else => none
+  }
+}
+
+fn parse_range(low: Str, high: Str) -> (Size, Size?)? {
+  least = try parse_count(low)
+  most = try parse_count(high)
+  if least <= most { (least, most) } else { none }
+}
+
+fn parse_count(digits: Str) -> Size? { Size.of(try digits.parse_digits(10)) }
