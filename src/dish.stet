@@ -2,7 +2,12 @@
 // lists.
 
 // Options and groups are in the order of the file, so each comes before all that's nested in it.
-pub data Dish { name: Text, options: List<Option> = [], groups: List<Group> = [] }
+pub data Dish {
+  name: Text,
+  options: List<Option> = [],
+  groups: List<Group> = [],
+  rules: List<Rule> = [],
+}
 
 pub data Option { name: Text, group: Size }
 
@@ -13,6 +18,9 @@ pub data Group {
   least: Size,
   most: Size?,  // This is none if there's no upper limit.
 }
+
+pub type RuleKind = needs | excludes
+pub data Rule { subject: Size, kind: RuleKind, target: Size }
 
 // Returns the option that `option` is nested in.
 pub fn Dish.parent(self, option: Size) -> Size? { @groups[@options[option].group].owner }

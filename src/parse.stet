@@ -1,6 +1,7 @@
 // Reads a dish from an indented outline. README.md describes the format.
 import unicode
-import ./dish { Dish, Group, Option }
+import ./dish { Dish, Group, Option, Rule, RuleKind }
+import ./names { Names }
 
 pub data Mistake { line: Int, problem: Problem }
 
@@ -15,6 +16,12 @@ pub type Problem =
   | repeated_name(Text)
   | no_options
   | too_few_options(least: Size, options: Size)
+  | reserved_sign
+  | indented_rule
+  | bad_rule
+  | unknown_option(Text)
+  | ambiguous_option(name: Text, example: Text)
+  | rule_on_itself
 
 pub fn Problem.message(self) -> Text {
   match self {
@@ -30,6 +37,13 @@ pub fn Problem.message(self) -> Text {
     :repeated_name(name) => "\"{name}\" is already listed here"
     :no_options => "this group has no options indented below it"
     :too_few_options(least, options) => "this group asks for {least} picks, but only has {options}"
+    :reserved_sign => "a name can't contain \">\""
+    :indented_rule => "a line with \"needs\" or \"excludes\" is a rule, so it can't be indented"
+    :bad_rule => "expected a rule between two options, such as \"Egg needs Miso\""
+    :unknown_option(name) => "no option is called \"{name}\""
+    :ambiguous_option(name, example) =>
+      "several options are called \"{name}\", so say which, as in \"{example}\""
+    :rule_on_itself => "a rule has to link two different options"
   }
 }
 
@@ -62,11 +76,21 @@ pub fn parse(text: Str) -> Dish {
   }
 
   for (line, content) in lines[1..] {
+    if is_rule(content) { continue }
     outline.add(line, content) catch Problem(problem) { fail Mistake { line, problem } }
   }
 
   while not outline.levels.is_empty() { outline.close_level() }
-  outline.dish
+
+  // Rules are read last, since one may name an option that's further down.
+  var dish = take outline.dish
+  names = Names.new(dish)
+  for (line, content) in lines[1..] {
+    if not is_rule(content) { continue }
+    dish.rules.push(parse_rule(content, names) catch problem { fail Mistake { line, problem } })
+  }
+
+  dish
 }
 
 fn dish_name(title: Str) -> Text? {
@@ -90,6 +114,7 @@ fn Outline.add(edit self, line: Int, content: Str) {
 
   (name, limits) = split_heading(rest)
   if name.is_empty() { fail Problem.no_name }
+  if name.has('>') { fail Problem.reserved_sign }
   if not parent.child_names.add(unicode.name_key(name)) { fail Problem.repeated_name(name) }
 
   node = match (parent.node, limits) {
@@ -165,3 +190,33 @@ fn parse_range(low: Str, high: Str) -> (Size, Size?)? {
 }
 
 fn parse_count(digits: Str) -> Size? { Size.of(try digits.parse_digits(10)) }
+
+fn rule_kind(word: Str) -> RuleKind? { RuleKind.from_name(word.lower_ascii()) }
+
+fn is_rule(content: Str) -> Bool {
+  split_heading(content).1 is none
+    and unicode.words(content).any(word => rule_kind(word) is not none)
+}
+
+fn parse_rule(content: Str, names: Names) -> Rule {
+  if not unicode.split_prefix_where(content, c => c.is_space()).0.is_empty() {
+    fail Problem.indented_rule
+  }
+
+  words = unicode.words(content)
+  [kind] = words.filter_map(rule_kind) else fail Problem.bad_rule
+  sides = words.split_where(word => rule_kind(word) is not none)
+  subject = find_option(sides[0].join(" "), names)
+  target = find_option(sides[1].join(" "), names)
+  if subject == target { fail Problem.rule_on_itself }
+  Rule { subject, kind, target }
+}
+
+fn find_option(name: Str, names: Names) -> Size {
+  if name.is_empty() { fail Problem.bad_rule }
+  match names.matches(name) {
+    [] => fail Problem.unknown_option(name)
+    [option] => option
+    [first, ..] => fail Problem.ambiguous_option(name, names.option(first))
+  }
+}

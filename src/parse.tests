@@ -66,3 +66,64 @@ test "a mistake in the outline is reported with its line" {
   expect mistake_in("Dish: D\nG: pick 1\nH: pick 1\n a") == (2, :no_options)
   expect mistake_in("Dish: D\nG: pick 2\n a") == (2, :too_few_options(2, 1))
 }
+
+const sizes = """
+  Dish: D
+  Size: pick 1
+    Small
+    Large
+  Side: pick any
+    Gyoza
+      Size: pick 1
+        Large
+    Crème brûlée
+  """
+
+test "rules can stand anywhere, and ignore case" {
+  dish = parse("Dish: D\nA needs b\nG: pick any\n a\nb  EXCLUDES a\n b")
+  expect dish.rules == [
+    Rule { subject: 0, kind: :needs, target: 1 },
+    Rule { subject: 1, kind: :excludes, target: 0 },
+  ]
+
+  expect parse("{sizes}\nSmall needs CRÈME BRÛLÉE").rules[0].target == 4
+}
+
+test "a path tells namesakes apart" {
+  (path, target) = each(("Size > Large", 1), ("Gyoza>Large", 3), ("Side > Gyoza > Size > Large", 3))
+  expect parse("{sizes}\nSmall needs {path}").rules[0].target == target
+}
+
+test "only a shared name is written as a path" {
+  names = Names.new(parse(sizes))
+  expect names.option(0) == "Small" and names.option(3) == "Side > Gyoza > Size > Large"
+  expect names.group(1) == "Side" and names.group(2) == "Side > Gyoza > Size"
+}
+
+test "a group's name may contain a rule's word" {
+  expect parse("Dish: D\nDietary needs: pick any\n Vegan").groups[0].name == "Dietary needs"
+}
+
+test "a mistake in a rule is reported with its line" {
+  (rule, problem) = each(
+    ("Small needs", Problem.bad_rule),
+    ("excludes Small", Problem.bad_rule),
+    ("Small needs Gyoza excludes Small", Problem.bad_rule),
+    ("  Small needs Gyoza", Problem.indented_rule),
+    ("Small needs Rice", Problem.unknown_option("Rice")),
+    ("Small needs Side", Problem.unknown_option("Side")),
+    ("Small needs Size > Gyoza", Problem.unknown_option("Size > Gyoza")),
+    ("Small needs Large", Problem.ambiguous_option("Large", "Size > Large")),
+    ("Small excludes small", Problem.rule_on_itself),
+    ("  Rice > Brown", Problem.reserved_sign),
+  )
+
+  expect mistake_in("{sizes}\n{rule}") == (10, problem)
+}
+
+test "damaged input is read or refused, and never panics" (position: u16, new_byte: u8?) {
+  var input = copy "{sizes}\nSmall needs Gyoza > Large".bytes
+  index = Int(position) % input.size
+  if new_byte is some(byte) { input[index] = byte } else { input.truncate(index) }
+  _ = mistake_in(input.utf8_lossy())
+}

@@ -1,0 +1,63 @@
+// Tells apart options and groups that share a name, by a path such as "Noodle > Size > Large".
+import unicode
+import ./dish { Dish }
+
+pub type Names { options: Directory, groups: Directory }
+
+// Each path runs from a top-level group down to the thing itself.
+type Directory { paths: List<List<Text>> = [], by_name: Map<Text, List<Size>> = Map() }
+
+fn Directory.add(edit self, take path: List<Text>) {
+  @by_name.get_or_insert(unicode.name_key(path[path.size - 1]), []).push(@paths.size)
+  @paths.push(path)
+}
+
+fn Directory.label(self, index: Size) -> Text {
+  path = @paths[index]
+  name = path[path.size - 1]
+  is_shared = @by_name.get(unicode.name_key(name)) is some(namesakes) and namesakes.size > 1
+  if is_shared { path.join(" > ") } else { name }
+}
+
+pub fn Names.new(dish: Dish) -> Names {
+  var options = Directory {}, groups = Directory {}
+  for group, _ in dish.groups { groups.add(path_to_group(dish, group)) }
+  for option in dish.options { options.add(groups.paths[option.group] + [option.name]) }
+  Names { options, groups }
+}
+
+fn path_to_group(dish: Dish, group: Size) -> List<Text> {
+  var path: List<Text> = [dish.groups[group].name], owner = dish.groups[group].owner
+  while owner is some(index) {
+    option = dish.options[index]
+    path.extend([option.name, dish.groups[option.group].name])
+    owner = dish.parent(index)
+  }
+
+  path.reversed()
+}
+
+// Returns the option's name, or its whole path if another option has that name too.
+pub fn Names.option(self, option: Size) -> Text { @options.label(option) }
+
+pub fn Names.group(self, group: Size) -> Text { @groups.label(group) }
+
+// Returns the options that `reference` could mean. It may leave out steps of the path, but a whole
+// path always means just one option.
+pub fn Names.matches(self, reference: Str) -> List<Size> {
+  keys = reference.split('>').map(unicode.name_key)
+  namesakes = @options.by_name.get(keys[keys.size - 1]) else return []
+  found = namesakes.filter(option => follows(@options.paths[option], keys))
+  exact = found.filter(option => @options.paths[option].size == keys.size)
+  if exact.is_empty() { found } else { exact }
+}
+
+// Returns true if the path passes through all of `keys`, in order.
+fn follows(path: [Text], keys: [Text]) -> Bool {
+  var passed = 0
+  for name in path {
+    if passed < keys.size and unicode.name_key(name) == keys[passed] { passed += 1 }
+  }
+
+  passed == keys.size
+}
