@@ -1,0 +1,82 @@
+// Small random dishes, and a slow model that tries every order. It calls none of the solver's code.
+import random
+import ./dish { Dish, Group, Option, Rule }
+import ./verdict { Verdict }
+
+// Returns a dish with at most `max_options` options, which are called o0, o1 and so on.
+pub fn random_dish(seed: u32, max_options: Int = 9) -> Dish {
+  var rng = random.new(seed), dish = Dish { name: "Random" }
+  size = rng.between(2, max_options)
+  while dish.options.size < size { add_random_group(edit dish, edit rng, none, size) }
+  for _ in 0..rng.below(size) {
+    pair = rng.sample(List.filled_by(size, option => Size(option)), 2)
+    dish.rules.push(Rule {
+      subject: pair[0],
+      kind: if rng.chance(0.5) { :needs } else { :excludes },
+      target: pair[1],
+    })
+  }
+
+  dish
+}
+
+fn add_random_group(edit dish: Dish, edit rng: random.Rng, owner: Size?, size: Int) {
+  group = dish.groups.size
+  dish.groups.push(Group { name: "g{group}", owner, options: [], least: 0, most: none })
+  for _ in 0..rng.between(1, 6) {
+    if dish.options.size == size { break }
+    option = dish.options.size
+    dish.options.push(Option { name: "o{option}", group })
+    dish.groups[group].options.push(option)
+    while dish.options.size < size and rng.chance(0.2) {
+      add_random_group(edit dish, edit rng, option, size)
+    }
+  }
+
+  least = min(dish.groups[group].options.size, [0, 0, 1, 1, 2][rng.below(5)])
+  dish.groups[group].least = least
+  if rng.chance(0.6) { dish.groups[group].most = least + rng.below(3) }
+}
+
+// Returns each valid order, as the set of options that it picks.
+pub fn valid_orders(dish: Dish) -> List<Set<Int>> {
+  var orders = List<Set<Int>>()
+  for bits in 0..(1 << dish.options.size) {
+    var order = Set<Int>()
+    for option in 0..dish.options.size {
+      if ((bits >> option) & 1) == 1 { order.add(option) }
+    }
+
+    if can_be_ordered(dish, order) { orders.push(order) }
+  }
+
+  orders
+}
+
+fn can_be_ordered(dish: Dish, order: Set<Int>) -> Bool {
+  for group in dish.groups {
+    count = group.options.count(option => order.has(option))
+    if not offers(order, group) {
+      if count > 0 { return false }
+    } else if count < group.least or (group.most is some(most) and count > most) {
+      return false
+    }
+  }
+
+  dish.rules.all(
+    rule => not order.has(rule.subject) or order.has(rule.target) == (rule.kind == :needs)
+  )
+}
+
+pub fn offers(order: Set<Int>, group: Group) -> Bool { order.has(group.owner else return true) }
+
+pub fn true_verdicts(dish: Dish) -> List<Verdict> {
+  orders = valid_orders(dish)
+  List.filled_by(dish.options.size, option => {
+    group = dish.groups[dish.options[option].group]
+    having = orders.count(order => order.has(option))
+    if having == 0 { return :impossible }
+    if having == orders.size { return :unavoidable }
+    if having == orders.count(order => offers(order, group)) { :implied } else { :free }
+  })
+}

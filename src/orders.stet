@@ -1,0 +1,101 @@
+// What a valid order of a dish is, and how to ask the search for one.
+import ./dish { Dish, Group, Rule }
+import ./limit { Condition, Limit, has, holds, meets, meets_all, picks }
+import ./search { Answer, Searcher }
+
+pub spec fn is_offered(order: [Bool], group: Group) -> Bool {
+  if group.owner is some(owner) { has(order, owner) }
+}
+
+// Nothing is picked from a group that isn't offered.
+pub spec fn is_nested(order: [Bool], group: Group) -> Bool {
+  is_offered(order, group) or picks(order, group.options) == 0
+}
+
+pub spec fn is_within_limits(order: [Bool], group: Group) -> Bool {
+  count = picks(order, group.options)
+  if is_offered(order, group) {
+    count >= group.least and if group.most is some(most) { count <= most }
+  }
+}
+
+pub spec fn obeys(order: [Bool], rule: Rule) -> Bool {
+  match rule.kind {
+    :needs => not has(order, rule.subject) or has(order, rule.target)
+    :excludes => not (has(order, rule.subject) and has(order, rule.target))
+  }
+}
+
+pub spec fn is_valid(order: [Bool], dish: Dish) -> Bool {
+  (every group in dish.groups { is_nested(order, group) and is_within_limits(order, group) })
+    and every rule in dish.rules { obeys(order, rule) }
+}
+
+// Looks for a valid order that also meets the limits in `question`.
+pub fn find_order(edit searcher: Searcher, dish: Dish, question: [Limit]) -> Answer {
+  claim if result is :found(order) { is_valid(order, dish) and meets_all(order, question) }
+  claim if result is :no_order {
+    every order: List<Bool> { not (is_valid(order, dish) and meets_all(order, question)) }
+  }
+
+  if not searcher.spend(setup_steps(dish)) { return :gave_up }
+  var limits = copy question
+  limits.append(dish.rules.map(rule_limit))
+  limits.append(dish.groups.map(group_limit))
+  limits.append(dish.groups.map(nesting_limit))
+  searcher.search(limits)
+}
+
+// Making a limit allocates, which takes about as long as ten steps of the search.
+fn setup_steps(dish: Dish) -> Int {
+  dish.options.size + 10 * (2 * dish.groups.size + dish.rules.size)
+}
+
+fn rule_limit(rule: Rule) -> Limit {
+  claim every order: List<Bool> { meets(order, result) == obeys(order, rule) }
+
+  count = if rule.kind == :needs { 1 } else { 0 }
+  Limit { when: :picked(rule.subject), options: [rule.target], least: count, most: count }
+}
+
+fn group_limit(group: Group) -> Limit {
+  claim every order: List<Bool> { meets(order, result) == is_within_limits(order, group) }
+
+  Limit {
+    when: if group.owner is some(owner) { :picked(owner) } else { :always },
+    options: group.options,
+    least: group.least,
+    most: group.most else group.options.size,
+  }
+}
+
+fn nesting_limit(group: Group) -> Limit {
+  claim every order: List<Bool> { meets(order, result) == is_nested(order, group) }
+
+  owner = group.owner else return between(0, 0, [])
+  Limit { when: :left_out(owner), options: group.options, least: 0, most: 0 }
+}
+
+// The rest of this module makes the limits for questions.
+
+pub fn between(least: Int, most: Int, options: [Size]) -> Limit {
+  Limit { when: :always, options, least, most }
+}
+
+pub fn including(option: Size) -> Limit {
+  claim every order: List<Bool> { meets(order, result) == has(order, option) }
+
+  between(1, 1, [option])
+}
+
+pub fn without(option: Size) -> Limit {
+  claim every order: List<Bool> { meets(order, result) == not has(order, option) }
+
+  between(0, 0, [option])
+}
+
+pub fn offering(group: Group) -> Limit {
+  claim every order: List<Bool> { meets(order, result) == is_offered(order, group) }
+
+  if group.owner is some(owner) { including(owner) } else { between(0, 0, []) }
+}
