@@ -1,6 +1,7 @@
 // Small random dishes, and a slow model that tries every order. It calls none of the solver's code.
 import random
 import ./dish { Dish, Group, Option, Rule }
+import ./extremes { Extreme }
 import ./verdict { Verdict }
 
 // Returns a dish with at most `max_options` options, which are called o0, o1 and so on.
@@ -78,5 +79,17 @@ pub fn true_verdicts(dish: Dish) -> List<Verdict> {
     if having == 0 { return :impossible }
     if having == orders.size { return :unavoidable }
     if having == orders.count(order => offers(order, group)) { :implied } else { :free }
+  })
+}
+
+// Returns the fewest and the most picks of each group.
+pub fn true_extremes(dish: Dish) -> List<(Extreme, Extreme)> {
+  orders = valid_orders(dish)
+  dish.groups.map(group => {
+    counts = orders
+      .filter(order => offers(order, group))
+      .map(order => group.options.count(option => order.has(option)))
+    fewest = counts.min() else return (:never_offered, :never_offered)
+    (:exactly(fewest), :exactly(counts.max() else fewest))
   })
 }
