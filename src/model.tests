@@ -2,6 +2,7 @@
 import random
 import ./dish { Dish, Group, Option, Rule }
 import ./extremes { Extreme }
+import ./orders { Cause }
 import ./verdict { Verdict }
 
 // Returns a dish with at most `max_options` options, which are called o0, o1 and so on.
@@ -92,4 +93,18 @@ pub fn true_extremes(dish: Dish) -> List<(Extreme, Extreme)> {
     fewest = counts.min() else return (:never_offered, :never_offered)
     (:exactly(fewest), :exactly(counts.max() else fewest))
   })
+}
+
+// Returns the dish with no rules or limits but these.
+pub fn relaxed(dish: Dish, causes: [Cause]) -> Dish {
+  var loose = Dish { ..dish, rules: [] }
+  for at, rule in dish.rules {
+    if causes.has(:rule(at)) { loose.rules.push(rule) }
+  }
+
+  for at, group in dish.groups {
+    if not causes.has(:group(at)) { loose.groups[at] = Group { ..group, least: 0, most: none } }
+  }
+
+  loose
 }

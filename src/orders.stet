@@ -31,6 +31,22 @@ pub spec fn is_valid(order: [Bool], dish: Dish) -> Bool {
     and every rule in dish.rules { obeys(order, rule) }
 }
 
+// A rule or a group's limits, by its position in the dish.
+pub type Cause = rule(Size) | group(Size)
+
+pub spec fn respects(order: [Bool], dish: Dish, cause: Cause) -> Bool {
+  match cause {
+    :rule(at) => at < dish.rules.size and obeys(order, dish.rules[at])
+    :group(at) => at < dish.groups.size and is_within_limits(order, dish.groups[at])
+  }
+}
+
+// Whether the order would be valid if `causes` were the dish's only rules and limits.
+pub spec fn is_valid_under(order: [Bool], dish: Dish, causes: [Cause]) -> Bool {
+  (every group in dish.groups { is_nested(order, group) })
+    and every cause in causes { respects(order, dish, cause) }
+}
+
 // Looks for a valid order that also meets the limits in `question`.
 pub fn find_order(edit searcher: Searcher, dish: Dish, question: [Limit]) -> Answer {
   claim if result is :found(order) { is_valid(order, dish) and meets_all(order, question) }
@@ -42,6 +58,30 @@ pub fn find_order(edit searcher: Searcher, dish: Dish, question: [Limit]) -> Ans
   var limits = copy question
   limits.append(dish.rules.map(rule_limit))
   limits.append(dish.groups.map(group_limit))
+  limits.append(dish.groups.map(nesting_limit))
+  searcher.search(limits)
+}
+
+// Does the same, as if `causes` were the dish's only rules and limits.
+pub fn find_order_under(
+  edit searcher: Searcher,
+  dish: Dish,
+  causes: [Cause],
+  question: [Limit],
+) -> Answer {
+  claim if result is :no_order {
+    every order: List<Bool> {
+      not (is_valid_under(order, dish, causes) and meets_all(order, question))
+    }
+  }
+
+  if not searcher.spend(setup_steps(dish)) { return :gave_up }
+  var limits = copy question
+  limits.append(causes.map(cause => match cause {
+    :rule(at) => rule_limit(dish.rules[at])
+    :group(at) => group_limit(dish.groups[at])
+  }))
+
   limits.append(dish.groups.map(nesting_limit))
   searcher.search(limits)
 }

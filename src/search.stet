@@ -24,6 +24,15 @@ pub fn Searcher.spend(edit self, steps: Int) -> Bool {
   true
 }
 
+// Runs `work` with only one of `parts` equal shares of the steps. What it doesn't use is kept.
+pub fn Searcher.with_share<T>(edit self, parts: Int, work: fn(edit Searcher) -> T) -> T {
+  held_back = @steps_left - @steps_left / parts
+  @steps_left -= held_back
+  outcome = work(edit self)
+  @steps_left += held_back
+  outcome
+}
+
 pub fn Searcher.search(edit self, limits: [Limit]) -> Answer {
   claim if result is :found(order) { meets_all(order, limits) }
   claim if result is :no_order {

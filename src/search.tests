@@ -43,3 +43,9 @@ test "a dead end isn't tried again under each of 3^30 unrelated choices" {
   unrelated = List.filled_by(30, group => exactly(1, List.filled_by(3, at => Size(group * 3 + at))))
   expect search_with(2_000_000, 102, unrelated + pigeonholes(90, 4, 3)) == :no_order
 }
+
+test "a hard search only uses up its own share" {
+  var searcher = Searcher.new(132, 400_000)
+  expect searcher.with_share(4, share => share.search(pigeonholes(0, 12, 11))) == :gave_up
+  expect 300_000 <= searcher.steps_left < 301_000
+}

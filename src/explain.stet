@@ -1,0 +1,86 @@
+// Finds the rules and group limits that are to blame when no valid order answers a question.
+import ./dish { Dish }
+import ./limit { Limit, meets_all }
+import ./orders { Cause, find_order_under, is_valid, is_valid_under }
+import ./search { Searcher }
+
+// Each reason is enough by itself, and no two share a rule. If the explanation is complete, no
+// reason has a cause to spare, and no other rules make a further reason.
+pub data Explanation { reasons: List<List<Cause>>, is_complete: Bool }
+
+pub spec fn rules_out(causes: [Cause], dish: Dish, question: [Limit]) -> Bool {
+  every order: List<Bool> {
+    not (is_valid_under(order, dish, causes) and meets_all(order, question))
+  }
+}
+
+// One trial may use this fraction of the steps that are left, so a hard one doesn't starve the
+// rest.
+const trial_shares = 4
+
+pub fn explain(edit searcher: Searcher, dish: Dish, question: [Limit]) -> Explanation {
+  proved require every order: List<Bool> {
+    not (is_valid(order, dish) and meets_all(order, question))
+  }
+
+  claim not result.reasons.is_empty()
+  claim every reason in result.reasons { rules_out(reason, dish, question) }
+
+  all_groups = List.filled_by(dish.groups.size, at => Cause.group(at))
+  var suspects = List.filled_by(dish.rules.size, at => Cause.rule(at))
+  var explanation = Explanation { reasons: [], is_complete: true }
+  loop {
+    invariant rules_out(suspects + all_groups, dish, question)
+    invariant every reason in explanation.reasons { rules_out(reason, dish, question) }
+
+    // Rules are cleared first, so that none is blamed for what the groups' limits do alone.
+    (rules, has_least_rules) = shrink(edit searcher, dish, question, suspects, all_groups)
+    (groups, has_least_groups) = shrink(edit searcher, dish, question, all_groups, rules)
+    explanation.reasons.push(rules + groups)
+    explanation.is_complete = has_least_rules and has_least_groups
+    if rules.is_empty() or not explanation.is_complete { return explanation }
+
+    suspects.retain(rule => not rules.has(rule))
+    match find_order_under(edit searcher, dish, copy suspects + copy all_groups, question) {
+      :found(_) => return explanation
+      :gave_up => return Explanation { ..explanation, is_complete: false }
+      :no_order => {}
+    }
+  }
+}
+
+// Drops the suspects that aren't needed beside `fixed`, in ever smaller batches. Also returns
+// whether each one that's left was shown to be needed.
+fn shrink(
+  edit searcher: Searcher,
+  dish: Dish,
+  question: [Limit],
+  suspects: [Cause],
+  fixed: [Cause],
+) -> (List<Cause>, Bool) {
+  proved require rules_out(suspects + fixed, dish, question)
+  claim rules_out(result.0 + fixed, dish, question)
+
+  var kept = copy suspects, batch: Int = max(suspects.size, 1)
+  loop {
+    invariant rules_out(kept + fixed, dish, question)
+
+    var at = 0, is_settled = true
+    while at < kept.size {
+      invariant rules_out(kept + fixed, dish, question)
+
+      // Making a trial costs steps too, so that this loop ends soon after they run out.
+      if not searcher.spend(kept.size + fixed.size) { return (kept, false) }
+      trial = kept[..at] + kept[min(at + batch, kept.size)..]
+      answer = searcher.with_share(
+        trial_shares,
+        share => find_order_under(edit share, dish, trial + fixed, question),
+      )
+      if answer is :no_order { kept = trial } else { at += batch }
+      if answer is :gave_up { is_settled = false }
+    }
+
+    if batch == 1 { return (kept, is_settled) }
+    batch = batch.ceil_div(2)
+  }
+}
