@@ -108,3 +108,18 @@ pub fn relaxed(dish: Dish, causes: [Cause]) -> Dish {
 
   loose
 }
+
+// Returns the file for a dish that can't be ordered, since each of its bowls needs a different
+// sauce and there's one too few. This search takes exponential time to see that.
+pub fn too_few_sauces(sauces: Int) -> Text {
+  var text = "Dish: Tasting tray\n"
+  for bowl in 0..=sauces {
+    text += "Bowl {bowl}: pick 1\n"
+    for sauce in 0..sauces {
+      text += " s{sauce}b{bowl}\n"
+      for earlier in 0..bowl { text += "s{sauce}b{bowl} excludes s{sauce}b{earlier}\n" }
+    }
+  }
+
+  text
+}

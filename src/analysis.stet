@@ -1,0 +1,89 @@
+// Tests a whole dish, and shares the search's steps among its options and groups.
+import ./dish { Dish }
+import ./explain { Explanation, explain }
+import ./extremes { Extreme, fewest_picks, is_fewest, is_most, most_picks }
+import ./limit { Limit, has }
+import ./orders { Cause, find_order, including, is_offered, is_valid_under, offering, without }
+import ./search { Searcher }
+import ./verdict { Verdict, is_true_of, judge }
+
+// `why` is none if the option is free or undecided.
+pub data Finding { verdict: Verdict, why: Explanation? = none }
+
+pub data Span { fewest: Extreme, most: Extreme }
+
+// There's a finding for each option, and a span for each group.
+pub data Analysis { findings: List<Finding>, spans: List<Span> }
+
+// Whether the verdict would still stand if these were the dish's only rules and limits.
+spec fn is_enough(causes: [Cause], verdict: Verdict, dish: Dish, option: Size) -> Bool {
+  if option >= dish.options.size or dish.options[option].group >= dish.groups.size { return false }
+  every order: List<Bool> {
+    if is_valid_under(order, dish, causes) {
+      match verdict {
+        :impossible => not has(order, option)
+        :unavoidable => has(order, option)
+        :implied =>
+          has(order, option) or not is_offered(order, dish.groups[dish.options[option].group])
+        :free | :undecided => false
+      }
+    }
+  }
+}
+
+spec fn is_explained(finding: Finding, dish: Dish, option: Size) -> Bool {
+  why = finding.why else return finding.verdict is :free | :undecided
+  why.reasons.size > 0
+    and every reason in why.reasons { is_enough(reason, finding.verdict, dish, option) }
+}
+
+pub fn analyze(dish: Dish, steps: Size) -> Analysis {
+  require dish.options.all(option => option.group < dish.groups.size)
+  claim result.findings.size == dish.options.size and result.spans.size == dish.groups.size
+  claim every option, finding in result.findings {
+    is_true_of(finding.verdict, dish, option) and is_explained(finding, dish, option)
+  }
+
+  claim every at, span in result.spans {
+    is_fewest(span.fewest, dish, dish.groups[at]) and is_most(span.most, dish, dish.groups[at])
+  }
+
+  // The first order is built from nothing, and so gets a large share. Later ones are repairs of it.
+  var searcher = Searcher.new(dish.options.size, steps)
+  if searcher.with_share(3, share => find_order(edit share, dish, [])) is :no_order {
+    why = explain(edit searcher, dish, [])
+    return Analysis {
+      findings: List.filled(dish.options.size, Finding { verdict: :impossible, why }),
+      spans: List.filled(dish.groups.size, Span { fewest: :never_offered, most: :never_offered }),
+    }
+  }
+
+  var findings = List<Finding>(), spans = List<Span>()
+  for option in 0..dish.options.size {
+    jobs_left = dish.options.size - option + 2 * dish.groups.size
+    findings.push(searcher.with_share(jobs_left, share => examine(edit share, dish, option)))
+  }
+
+  for at, group in dish.groups {
+    jobs_left = 2 * (dish.groups.size - at)
+    fewest = searcher.with_share(jobs_left, share => fewest_picks(edit share, dish, group))
+    most = searcher.with_share(jobs_left - 1, share => most_picks(edit share, dish, group))
+    spans.push(Span { fewest, most })
+  }
+
+  Analysis { findings, spans }
+}
+
+fn examine(edit searcher: Searcher, dish: Dish, option: Size) -> Finding {
+  claim is_true_of(result.verdict, dish, option) and is_explained(result, dish, option)
+
+  verdict = judge(edit searcher, dish, option)
+  question: List<Limit> = match verdict {
+    :impossible => [including(option)]
+    :unavoidable => [without(option)]
+    :implied => [offering(dish.groups[dish.options[option].group]), without(option)]
+    :free | :undecided => return Finding { verdict }
+  }
+
+  Finding { verdict, why: explain(edit searcher, dish, question) }
+}
