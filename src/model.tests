@@ -123,3 +123,13 @@ pub fn too_few_sauces(sauces: Int) -> Text {
 
   text
 }
+
+// Returns a larger random dish, whose names have very different lengths.
+pub fn wordy_dish(seed: u32) -> Dish {
+  var rng = random.new(seed), dish = random_dish(seed, max_options: 30)
+  suffixes = ["", "", " with a few more words after it", "WWWWWWWWWWWWWWWWWWWWWWWWWWWW"]
+  dish.name += suffixes[rng.below(4)]
+  for edit group in dish.groups { group.name += suffixes[rng.below(4)] }
+  for edit option in dish.options { option.name += suffixes[rng.below(4)] }
+  dish
+}
