@@ -1,0 +1,26 @@
+// Puts the whole picture together, as an SVG file.
+import markup
+import ./analysis { Analysis }
+import ./dish { Dish }
+import ./draw_tree { draw_tree }
+import ./tree { lay_out }
+
+const style: Html = embed "style.html"
+const margin = 28
+
+pub fn draw(dish: Dish, analysis: Analysis) -> Text {
+  tree = lay_out(dish)
+  width = tree.width + 2 * margin
+  height = tree.height + 2 * margin
+  svg: Html = """
+    <svg xmlns="http://www.w3.org/2000/svg" width="{width}" height="{height}" viewBox="0 0 {width} {height}">
+    <title>{dish.name}</title>
+    {style}<rect class="paper" width="{width}" height="{height}"/>
+    <g transform="translate({margin} {margin})">
+    {draw_tree(dish, analysis, tree)}</g>
+    </svg>
+
+    """
+
+  svg.xml()
+}

@@ -1,0 +1,17 @@
+<style>
+text { font-family: Arial, Helvetica, "Liberation Sans", sans-serif; fill: #26221e }
+path { fill: none }
+.paper { fill: #fffdf9 }
+.branch { stroke: #a59c90; stroke-width: 1.3; stroke-linejoin: round }
+.dish rect { fill: #33302b }
+.dish text { fill: #fff }
+.group .box { fill: #ece5d8 }
+.option .box { fill: #fff; stroke: #7d7468; stroke-width: 1.2 }
+.caption text { fill: #655d52 }
+.wedge { fill: #d8cfbf }
+.arc { stroke: #33302b; stroke-width: 2; stroke-linecap: round }
+.picks rect { fill: #fff; stroke: #33302b }
+.picks.narrowed rect { fill: #ffe9b3; stroke: #a86400 }
+.picks.undecided rect { fill: #efeafa; stroke: #6b54b0; stroke-dasharray: 3 2 }
+.picks.never-offered rect { fill: #fdeeec; stroke: #c5281c }
+</style>
