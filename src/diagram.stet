@@ -2,7 +2,9 @@
 import markup
 import ./analysis { Analysis }
 import ./dish { Dish }
+import ./draw_links { draw_links }
 import ./draw_tree { draw_tree }
+import ./routes { route_rules }
 import ./tree { lay_out }
 
 const style: Html = embed "style.html"
@@ -10,14 +12,15 @@ const margin = 28
 
 pub fn draw(dish: Dish, analysis: Analysis) -> Text {
   tree = lay_out(dish)
+  routes = route_rules(dish, tree)
   width = tree.width + 2 * margin
-  height = tree.height + 2 * margin
+  height = (routes.map(route => route.lane_y).max() else tree.height) + 2 * margin
   svg: Html = """
     <svg xmlns="http://www.w3.org/2000/svg" width="{width}" height="{height}" viewBox="0 0 {width} {height}">
     <title>{dish.name}</title>
     {style}<rect class="paper" width="{width}" height="{height}"/>
     <g transform="translate({margin} {margin})">
-    {draw_tree(dish, analysis, tree)}</g>
+    {draw_tree(dish, analysis, tree)}{draw_links(dish, routes)}</g>
     </svg>
 
     """

@@ -22,6 +22,14 @@ test "the same diagram is printed or saved, from a file or standard input" with 
   })
 }
 
+test "each rule is drawn with its number" with scenarios {
+  with_tool(() => {
+    svg = run_command("", input: soup + "Miso excludes Shio\nMiso needs Shio").stdout
+    expect svg.lines().count(line => line.contains("rule excludes") and line.contains(">1<")) == 1
+    expect svg.lines().count(line => line.contains("rule needs") and line.contains(">2<")) == 1
+  })
+}
+
 test "the search limit can be set" with scenarios {
   with_tool(() => {
     expect run_command("soup.dish --limit 0").stdout.contains(">undecided<")

@@ -14,4 +14,10 @@ path { fill: none }
 .picks.narrowed rect { fill: #ffe9b3; stroke: #a86400 }
 .picks.undecided rect { fill: #efeafa; stroke: #6b54b0; stroke-dasharray: 3 2 }
 .picks.never-offered rect { fill: #fdeeec; stroke: #c5281c }
+.rule { color: #6f8296 }
+.rule .gap { stroke: #fffdf9; stroke-width: 7 }
+.rule .wire { stroke: currentColor; stroke-width: 1.4 }
+.rule.excludes .wire { stroke-dasharray: 6 4 }
+.rule .end { fill: currentColor }
+.rule rect { fill: #fff; stroke: currentColor }
 </style>

@@ -11,6 +11,7 @@ pub const option_font = Font { size: 13 }
 pub const caption_font = Font { size: 11 }
 
 pub const socket_pitch = 14
+const socket_margin = 17    // This leaves room for a number on the shortest link.
 pub const stem_height = 28  // from a box down to its groups
 const fan_height = 84       // from a group down to its options
 const option_gap = 8
@@ -36,7 +37,7 @@ type Column { sockets: Int = 0, inner: Int = 0, width: Int = 0, next_group_x: In
 
 // The width that's kept clear to the left of an option's groups.
 fn Column.corridor(self) -> Int {
-  if @sockets == 0 { 0 } else { @sockets * socket_pitch + padding }
+  if @sockets == 0 { 0 } else { (@sockets - 1) * socket_pitch + 2 * socket_margin }
 }
 
 pub fn lay_out(dish: Dish) -> Tree {
@@ -122,7 +123,7 @@ fn OptionNode.place_in(edit self, edit column: Column, left: Int) {
   column.next_group_x = left + corridor + (column.width - corridor - column.inner) / 2
   if corridor > 0 and column.inner > 0 {
     @node.x = left
-    @first_socket = left + socket_pitch - padding / 2
+    @first_socket = left + socket_margin
     @stem = left + (corridor + @node.width) / 2
   } else {
     @node.x = left + (column.width - @node.width) / 2
