@@ -4,6 +4,7 @@ import ./analysis { Analysis }
 import ./dish { Dish }
 import ./draw_links { draw_links }
 import ./draw_tree { draw_tree }
+import ./marks { blame_rules }
 import ./routes { route_rules }
 import ./tree { lay_out }
 
@@ -13,6 +14,7 @@ const margin = 28
 pub fn draw(dish: Dish, analysis: Analysis) -> Text {
   tree = lay_out(dish)
   routes = route_rules(dish, tree)
+  blames = blame_rules(dish.rules.size, analysis)
   width = tree.width + 2 * margin
   height = (routes.map(route => route.lane_y).max() else tree.height) + 2 * margin
   svg: Html = """
@@ -20,7 +22,7 @@ pub fn draw(dish: Dish, analysis: Analysis) -> Text {
     <title>{dish.name}</title>
     {style}<rect class="paper" width="{width}" height="{height}"/>
     <g transform="translate({margin} {margin})">
-    {draw_tree(dish, analysis, tree)}{draw_links(dish, routes)}</g>
+    {draw_tree(dish, analysis, tree)}{draw_links(dish, routes, blames)}</g>
     </svg>
 
     """

@@ -1,18 +1,19 @@
 // Draws the rules, as links beneath the tree.
 import markup
 import ./dish { Dish, RuleKind }
+import ./marks { Blame }
 import ./routes { Point, Route }
 import ./shapes { tag }
 
 const corner = 7
 
-pub fn draw_links(dish: Dish, routes: [Route]) -> List<Html> {
+pub fn draw_links(dish: Dish, routes: [Route], blames: [Blame]) -> List<Html> {
   // A link leaves a gap in those that it crosses, which are the lower ones, so they're drawn first.
   lowest_first = List.filled_by(routes.size, at => at).sorted_by(at => -routes[at].lane_y)
-  lowest_first.map(at => draw_link(at + 1, dish.rules[at].kind, routes[at]))
+  lowest_first.map(at => draw_link(at + 1, dish.rules[at].kind, blames[at], routes[at]))
 }
 
-fn draw_link(number: Int, kind: RuleKind, route: Route) -> Html {
+fn draw_link(number: Int, kind: RuleKind, blame: Blame, route: Route) -> Html {
   Route { from, to, lane_y, tag_x } = route
   turn = if from.x < to.x { corner } else { -corner }
   path = "M{from.x} {from.y}V{lane_y - corner}q0 {corner} {turn} {corner}H{to.x - turn}"
@@ -24,7 +25,7 @@ fn draw_link(number: Int, kind: RuleKind, route: Route) -> Html {
   }
 
   """
-    <g class="rule {kind}"><path class="gap" d="{gap}"/><path class="wire" d="{path}"/><path class="end" d="{ends}"/>{tag("{number}", tag_x, lane_y)}</g>
+    <g class="rule {kind} {blame}"><path class="gap" d="{gap}"/><path class="wire" d="{path}"/><path class="end" d="{ends}"/>{tag("{number}", tag_x, lane_y)}</g>
 
     """
 }

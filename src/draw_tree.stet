@@ -3,8 +3,10 @@ import markup
 import ./analysis { Analysis, Span }
 import ./dish { Dish, Group }
 import ./extremes { Extreme }
+import ./marks { caption_of }
 import ./shapes { box, tag, wording }
 import ./tree { Node, Tree, dish_font, group_font, option_font, stem_height }
+import ./verdict { Verdict }
 
 const arc_radius = 30.0
 const min_arc_angle = 0.4  // in radians on each side, so that a narrow fan still has an arc
@@ -17,12 +19,22 @@ pub fn draw_tree(dish: Dish, analysis: Analysis, tree: Tree) -> List<Html> {
   }
 
   parts.push("<g class='dish'>{box(tree.root, 10)}{wording(tree.root, dish_font)}</g>\n")
-  for option in tree.options { parts.push(draw_option(option.node)) }
+  for at, option in tree.options {
+    parts.push(draw_option(option.node, analysis.findings[at].verdict))
+  }
+
   parts
 }
 
-fn draw_option(node: Node) -> Html {
-  "<g class='option'>{box(node, 5)}{wording(node, option_font)}</g>\n"
+fn draw_option(node: Node, verdict: Verdict) -> Html {
+  words = wording(node, option_font, caption_of(verdict))
+  "<g class='option {verdict}'>{marked_box(node, verdict)}{words}</g>\n"
+}
+
+pub fn marked_box(node: Node, verdict: Verdict) -> Html {
+  if verdict != :impossible { return box(node, 5) }
+  (left, right, top, bottom) = (node.x + 3, node.x + node.width - 3, node.y + 3, node.bottom() - 3)
+  "{box(node, 5)}<path class='cross' d='M{left} {top}L{right} {bottom}M{left} {bottom}L{right} {top}'/>"
 }
 
 fn draw_group(group: Group, span: Span, node: Node, tree: Tree) -> Html {

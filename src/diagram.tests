@@ -1,0 +1,80 @@
+// These tests read the marks back from the SVG, in which each option, group and link has a line.
+import ./analysis { analyze }
+import ./model
+import ./orders { Cause }
+import ./parse { parse }
+
+const ramen: [u8] = embed "../examples/ramen.dish"
+
+fn svg_of(dish: Dish, steps: Size = 10_000_000) -> Text { draw(dish, analyze(dish, steps)) }
+
+fn elements(svg: Str, class: Str) -> List<Str> {
+  svg.lines().filter(line => line.starts_with("<g class=") and line[10..].starts_with(class))
+}
+
+// Returns the numbers of the links that have this highlight.
+fn highlighted(svg: Str, blame: Str) -> List<Int> {
+  elements(svg, "rule ")
+    .filter(link => link.contains(blame))
+    .map(link => {
+      link.trim_suffix("</text></g>").cut_last('>').1?.to_int() else panic("a link has a number")
+    })
+    .sorted()
+}
+
+test "the example's mistakes are marked, and their rules are highlighted" {
+  svg = svg_of(parse(ramen.utf8_lossy()))
+  for (class, name) in [
+    ("impossible", "Truffle oil"),
+    ("unavoidable", "Scallions"),
+    ("implied", "Chili oil"),
+  ] {
+    expect elements(svg, "option {class}") is [only] and only.contains(">{name}<")
+  }
+
+  expect highlighted(svg, "forbids") == [2, 8, 9]
+  expect highlighted(svg, "forces") == [3, 5, 6, 7]
+  expect highlighted(svg, "innocent") == [1, 4, 10]
+}
+
+test "with no steps, everything is undecided, and nothing is crossed out or highlighted" {
+  svg = svg_of(parse(ramen.utf8_lossy()), steps: 0)
+  expect elements(svg, "option ").size == 17
+  expect elements(svg, "option ")
+    .all(line => line.contains(">undecided<") and not line.contains("cross"))
+  expect highlighted(svg, "innocent").size == 10
+}
+
+test "the picture agrees with trying every order" (seed: u32) {
+  dish = model.random_dish(seed)
+  svg = svg_of(dish)
+  verdicts = model.true_verdicts(dish)
+  options = elements(svg, "option ")
+  expect options.size == dish.options.size and elements(svg, "rule ").size == dish.rules.size
+  for at, verdict in verdicts {
+    expect options[at].contains(">o{at}<")
+    expect options[at].contains("cross") == (verdict == :impossible)
+    expect options[at].contains(">unavoidable<") == (verdict == :unavoidable)
+    expect options[at].contains(">forced here<") == (verdict == :implied)
+  }
+
+  for at, extremes in model.true_extremes(dish) {
+    expected = match extremes {
+      (:exactly(fewest), :exactly(most)) => if fewest == most {
+        "{most}"
+      } else {
+        "{fewest}–{most}"
+      }
+      else => "never offered"
+    }
+
+    shown = elements(svg, "group")[at].trim_suffix("</text></g></g>").cut_last('>').1 else ""
+    expect shown.trim_prefix("really ").trim_prefix("exactly ") == expected
+  }
+
+  // The red rules alone are enough to cross out the same options.
+  red = highlighted(svg, "forbids").map(number => Cause.rule(Size(number - 1)))
+  all_groups = List.filled_by(dish.groups.size, at => Cause.group(at))
+  expect model.true_verdicts(model.relaxed(dish, red + all_groups)).map(v => v == :impossible)
+    == verdicts.map(v => v == :impossible)
+}
