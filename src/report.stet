@@ -1,0 +1,121 @@
+// Puts the findings into words.
+import ./analysis { Analysis, Finding }
+import ./dish { Dish, Rule }
+import ./names { Names }
+import ./orders { Cause }
+import ./verdict { Verdict }
+
+pub data Entry { verdict: Verdict, heading: Text, details: List<Text> = [] }
+
+// A reason with more causes than this gives its rules by number alone.
+const max_spelled_out = 8
+
+pub fn rule_text(rule: Rule, names: Names) -> Text {
+  "{names.option(rule.subject)} {rule.kind} {names.option(rule.target)}"
+}
+
+// Returns the most serious entries first. Options that have the same explanation share an entry.
+pub fn report(dish: Dish, names: Names, analysis: Analysis) -> List<Entry> {
+  var entries = List<Entry>()
+  for verdict in [Verdict.impossible, Verdict.unavoidable, Verdict.implied] {
+    var alike = Map<(Finding, Size?), List<Text>>()
+    for option, finding in analysis.findings {
+      if finding.verdict != verdict { continue }
+      parent = if verdict == :implied { dish.parent(option) } else { none }
+      alike.get_or_insert((finding, parent), []).push(names.option(option))
+    }
+
+    for (finding, parent), options in alike {
+      is_or_are = if options.size == 1 { "is" } else { "are" }
+      heading = if parent is some(owner) {
+        "{listed(options)} can't be left out once {names.option(owner)} is picked"
+      } else if verdict == :unavoidable {
+        "{listed(options)} {is_or_are} in every order"
+      } else if options.size == dish.options.size and has_no_order(analysis) {
+        "This dish can never be ordered"
+      } else {
+        "{listed(options)} can never be ordered"
+      }
+
+      entries.push(Entry { verdict, heading, details: explanation_text(finding, dish, names) })
+    }
+  }
+
+  if undecided_entry(analysis) is some(entry) { entries.push(entry) }
+  if entries.is_empty() {
+    entries.push(Entry {
+      verdict: :free,
+      heading: "Every option can be ordered, and none is forced",
+    })
+  }
+
+  entries
+}
+
+// The first group is never nested, so any valid order would offer it.
+fn has_no_order(analysis: Analysis) -> Bool { analysis.spans[0].fewest == :never_offered }
+
+fn undecided_entry(analysis: Analysis) -> Entry? {
+  options = analysis.findings.count(finding => finding.verdict == :undecided)
+  groups = analysis.spans.count(span => span.fewest == :undecided or span.most == :undecided)
+  var parts = List<Text>()
+  if options > 0 { parts.push(options.with_noun("option", "options")) }
+  if groups > 0 {
+    parts.push("the picks of {groups.with_noun("group", "groups")}")
+  }
+
+  if parts.is_empty() { return none }
+
+  Entry {
+    verdict: :undecided,
+    heading: "Undecided: {listed(parts)}",
+    details: ["The search limit was reached. A higher --limit may settle more."],
+  }
+}
+
+fn explanation_text(finding: Finding, dish: Dish, names: Names) -> List<Text> {
+  why = finding.why else return []
+  var sentences = List<Text>()
+  for at, reason in why.reasons {
+    opening = if at == 0 { "Because" } else { "Also because" }
+    sentences.push("{opening} {reason_text(reason, dish, names)}.")
+  }
+
+  if not why.is_complete {
+    sentences.push(
+      "The search limit was reached, so some of this may not be needed, and there may be other reasons."
+    )
+  }
+
+  sentences
+}
+
+fn reason_text(reason: [Cause], dish: Dish, names: Names) -> Text {
+  if reason.size <= max_spelled_out {
+    return listed(reason.map(cause => match cause {
+      :rule(at) => "{rule_text(dish.rules[at], names)} (rule {at + 1})"
+      :group(at) => "{names.group(at)} says “{dish.groups[at].limits_text()}”"
+    }))
+  }
+
+  var rules = List<Text>(), groups = List<Text>(), parts = List<Text>()
+  for cause in reason {
+    match cause {
+      :rule(at) => rules.push("{at + 1}")
+      :group(at) => groups.push(names.group(at))
+    }
+  }
+
+  if not rules.is_empty() {
+    parts.push("{if rules.size == 1 { "rule" } else { "rules" }} {listed(rules)}")
+  }
+
+  if not groups.is_empty() { parts.push("the limits of {listed(groups)}") }
+  "of {parts.join(", with ")}"
+}
+
+// Returns "a", "a and b" or "a, b and c".
+fn listed(items: [Text]) -> Text {
+  if items.size <= 1 { return items.join("") }
+  "{items[..items.size - 1].join(", ")} and {items[items.size - 1]}"
+}
