@@ -5,6 +5,9 @@ import ./dish { Dish }
 import ./draw_links { draw_links }
 import ./draw_tree { draw_tree }
 import ./marks { blame_rules }
+import ./names { Names }
+import ./panels { draw_panels }
+import ./report { report }
 import ./routes { route_rules }
 import ./tree { lay_out }
 
@@ -15,14 +18,21 @@ pub fn draw(dish: Dish, analysis: Analysis) -> Text {
   tree = lay_out(dish)
   routes = route_rules(dish, tree)
   blames = blame_rules(dish.rules.size, analysis)
-  width = tree.width + 2 * margin
-  height = (routes.map(route => route.lane_y).max() else tree.height) + 2 * margin
+  names = Names.new(dish)
+  panels = draw_panels(dish, names, report(dish, names, analysis), blames, room: tree.width)
+
+  width = max(tree.width, panels.width) + 2 * margin
+  divider_y = (routes.map(route => route.lane_y).max() else tree.height) + 2 * margin + 8
+  height = divider_y + panels.height + 2 * margin
   svg: Html = """
     <svg xmlns="http://www.w3.org/2000/svg" width="{width}" height="{height}" viewBox="0 0 {width} {height}">
     <title>{dish.name}</title>
     {style}<rect class="paper" width="{width}" height="{height}"/>
-    <g transform="translate({margin} {margin})">
+    <g transform="translate({(width - tree.width) / 2} {margin})">
     {draw_tree(dish, analysis, tree)}{draw_links(dish, routes, blames)}</g>
+    <path class="divider" d="M{margin} {divider_y}H{width - margin}"/>
+    <g transform="translate({margin} {divider_y + margin})">
+    {panels.parts}</g>
     </svg>
 
     """

@@ -37,6 +37,13 @@ test "the example's mistakes are marked, and their rules are highlighted" {
   expect highlighted(svg, "innocent") == [1, 4, 10]
 }
 
+test "the panels give the findings, every rule and the key" {
+  svg = svg_of(parse(ramen.utf8_lossy()))
+  for words in ["Truffle oil can never be ordered", "Butter needs Corn", "In every valid order"] {
+    expect svg.contains(">{words}<")
+  }
+}
+
 test "with no steps, everything is undecided, and nothing is crossed out or highlighted" {
   svg = svg_of(parse(ramen.utf8_lossy()), steps: 0)
   expect elements(svg, "option ").size == 17

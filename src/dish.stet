@@ -25,6 +25,9 @@ pub data Rule { subject: Size, kind: RuleKind, target: Size }
 // Returns the option that `option` is nested in.
 pub fn Dish.parent(self, option: Size) -> Size? { @groups[@options[option].group].owner }
 
+// Returns the most picks that the group would allow if there were no rules.
+pub fn Group.most_as_written(self) -> Size { min(@most else @options.size, @options.size) }
+
 // Returns the group's limits in the words of a dish's file.
 pub fn Group.limits_text(self) -> Text {
   match (@least, @most) {

@@ -49,7 +49,7 @@ fn draw_group(group: Group, span: Span, node: Node, tree: Tree) -> Html {
   }
 
   (style, text) = picks_tag(group, span)
-  allows_several = span.most is :exactly(most) and most > 1
+  allows_several = (if span.most is :exactly(most) { most } else { group.most_as_written() }) > 1
   fan = draw_arc(x, y, angles[0], angles[angles.size - 1], allows_several)
   """
     <g class="group">{fan}<path class="branch" d="{branches}"/>{box(node, 12)}{wording(node, group_font, group.limits_text())}<g class="picks {style}">{tag(text, x, y + picks_drop)}</g></g>
@@ -57,8 +57,8 @@ fn draw_group(group: Group, span: Span, node: Node, tree: Tree) -> Html {
     """
 }
 
-// The angles are from straight down. As is usual in feature diagrams, the arc is filled if several
-// options may be picked together.
+// The angles are from straight down. As is usual in feature diagrams, an arc is only hollow if its
+// group allows one pick at most.
 pub fn draw_arc(x: Int, y: Int, from: F64, to: F64, is_filled: Bool) -> Html {
   start = point_on_arc(x, y, min(from, -min_arc_angle))
   end = point_on_arc(x, y, max(to, min_arc_angle))
@@ -75,11 +75,11 @@ fn point_on_arc(x: Int, y: Int, angle: F64) -> Text {
 
 // Returns the style and the text of the tag that says how many can really be picked.
 fn picks_tag(group: Group, span: Span) -> (Text, Text) {
-  written_most = min(group.most else group.options.size, group.options.size)
   match (span.fewest, span.most) {
     (:never_offered, _) | (_, :never_offered) => ("never-offered", "never offered")
-    (:exactly(fewest), :exactly(most)) if fewest != group.least or most != written_most =>
-      ("narrowed", if fewest == most { "really {most}" } else { "really {fewest}–{most}" })
+    (:exactly(fewest), :exactly(most))
+      if fewest != group.least or most != group.most_as_written() =>
+        ("narrowed", if fewest == most { "really {most}" } else { "really {fewest}–{most}" })
     (:exactly(fewest), :exactly(most)) =>
       ("as-written", if fewest == most { "exactly {most}" } else { "{fewest}–{most}" })
     (:exactly(fewest), :undecided) => ("undecided", "{fewest}–?")

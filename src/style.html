@@ -2,6 +2,7 @@
 text { font-family: Arial, Helvetica, "Liberation Sans", sans-serif; fill: #26221e }
 path { fill: none }
 .paper { fill: #fffdf9 }
+.divider { stroke: #ddd5c7 }
 .branch { stroke: #a59c90; stroke-width: 1.3; stroke-linejoin: round }
 .dish rect { fill: #33302b }
 .dish text { fill: #fff }
