@@ -51,6 +51,7 @@ pub fn analyze(dish: Dish, steps: Size) -> Analysis {
   // The first order is built from nothing, and so gets a large share. Later ones are repairs of it.
   var searcher = Searcher.new(dish.options.size, steps)
   if searcher.with_share(3, share => find_order(edit share, dish, [])) is :no_order {
+    searcher.refill(explaining_steps(steps))
     why = explain(edit searcher, dish, [])
     return Analysis {
       findings: List.filled(dish.options.size, Finding { verdict: :impossible, why }),
@@ -58,10 +59,10 @@ pub fn analyze(dish: Dish, steps: Size) -> Analysis {
     }
   }
 
-  var findings = List<Finding>(), spans = List<Span>()
+  var verdicts = List<Verdict>(), spans = List<Span>()
   for option in 0..dish.options.size {
     jobs_left = dish.options.size - option + 2 * dish.groups.size
-    findings.push(searcher.with_share(jobs_left, share => examine(edit share, dish, option)))
+    verdicts.push(searcher.with_share(jobs_left, share => judge(edit share, dish, option)))
   }
 
   for at, group in dish.groups {
@@ -71,19 +72,38 @@ pub fn analyze(dish: Dish, steps: Size) -> Analysis {
     spans.push(Span { fewest, most })
   }
 
-  Analysis { findings, spans }
+  searcher.refill(explaining_steps(steps))
+  Analysis { findings: explain_verdicts(edit searcher, dish, verdicts), spans }
 }
 
-fn examine(edit searcher: Searcher, dish: Dish, option: Size) -> Finding {
-  claim is_true_of(result.verdict, dish, option) and is_explained(result, dish, option)
+// A verdict takes far more steps to explain than to reach, so explanations have steps of their own,
+// and enough for a modest dish however low the limit is.
+fn explaining_steps(steps: Size) -> Int { max(steps, 100_000_000) }
 
-  verdict = judge(edit searcher, dish, option)
-  question: List<Limit> = match verdict {
-    :impossible => [including(option)]
-    :unavoidable => [without(option)]
-    :implied => [offering(dish.groups[dish.options[option].group]), without(option)]
-    :free | :undecided => return Finding { verdict }
+fn explain_verdicts(edit searcher: Searcher, dish: Dish, verdicts: [Verdict]) -> List<Finding> {
+  proved require every option, verdict in verdicts { is_true_of(verdict, dish, option) }
+  claim result.size == verdicts.size
+  claim every option, finding in result {
+    finding.verdict == verdicts[option] and is_explained(finding, dish, option)
   }
 
-  Finding { verdict, why: explain(edit searcher, dish, question) }
+  var findings = List<Finding>()
+  var jobs_left: Int = verdicts.count(verdict => verdict is not :free | :undecided)
+  for option, verdict in verdicts {
+    question: List<Limit> = match verdict {
+      :impossible => [including(option)]
+      :unavoidable => [without(option)]
+      :implied => [offering(dish.groups[dish.options[option].group]), without(option)]
+      :free | :undecided => {
+        findings.push(Finding { verdict })
+        continue
+      }
+    }
+
+    why = searcher.with_share(jobs_left, share => explain(edit share, dish, question))
+    findings.push(Finding { verdict, why })
+    jobs_left -= 1
+  }
+
+  findings
 }

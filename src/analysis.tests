@@ -12,6 +12,7 @@ test "a small dish is settled completely" (seed: u32) {
 test "with few steps, an answer is right or undecided" (seed: u32, steps: u16) {
   dish = model.random_dish(seed)
   analysis = analyze(dish, steps)
+  expect analysis.findings.all(finding => finding.why?.is_complete != false)
   for option, verdict in model.true_verdicts(dish) {
     expect [verdict, :undecided].has(analysis.findings[option].verdict)
   }

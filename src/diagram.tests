@@ -52,6 +52,12 @@ test "with no steps, everything is undecided, and nothing is crossed out or high
   expect highlighted(svg, "innocent").size == 10
 }
 
+test "a low limit never gets an innocent rule highlighted" {
+  svg = svg_of(parse(ramen.utf8_lossy()), steps: each(10_000, 14_000, 20_000, 40_000))
+  expect highlighted(svg, "forbids").all(rule => [2, 8, 9].has(rule))
+  expect highlighted(svg, "forces").all(rule => [3, 5, 6, 7].has(rule))
+}
+
 test "the picture agrees with trying every order" (seed: u32) {
   dish = model.random_dish(seed)
   svg = svg_of(dish)

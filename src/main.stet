@@ -9,9 +9,9 @@ import ./parse { parse }
 // Draws a dish's choices and rules as SVG, and marks the options that are impossible or
 // unavoidable.
 data Options {
-  file: cli.FileOrDash?,        // the dish (default: standard input)
-  out: cli.FileOrDash?,         // where to save the SVG (default: standard output)
-  limit: Size = 1_000_000_000,  // the most steps that the search may take for the whole dish
+  file: cli.FileOrDash?,        // the dish, or else standard input
+  out: cli.FileOrDash?,         // save the diagram here, instead of printing it
+  limit: Size = 1_000_000_000,  // the most steps to spend testing options and groups
 }
 
 Options is cli.Cli {

@@ -17,6 +17,8 @@ pub fn Searcher.new(option_count: Size, steps: Int) -> Searcher {
   Searcher { steps_left: steps, guess: List.filled(option_count, false) }
 }
 
+pub fn Searcher.refill(edit self, steps: Int) { @steps_left = steps }
+
 // Returns false, and spends nothing, if there aren't that many steps left.
 pub fn Searcher.spend(edit self, steps: Int) -> Bool {
   if steps > @steps_left { return false }
