@@ -6,7 +6,11 @@ import ./search { Searcher }
 
 // Each reason is enough by itself, and no two share a rule. If the explanation is complete, no
 // reason has a cause to spare, and no other rules make a further reason.
-pub data Explanation { reasons: List<List<Cause>>, is_complete: Bool }
+pub data Explanation {
+  reasons: List<List<Cause>>,
+  is_complete: Bool,
+  has_spare_rules: Bool = false,  // The last reason may have rules that play no part.
+}
 
 pub spec fn rules_out(causes: [Cause], dish: Dish, question: [Limit]) -> Bool {
   every order: List<Bool> {
@@ -38,6 +42,7 @@ pub fn explain(edit searcher: Searcher, dish: Dish, question: [Limit]) -> Explan
     (groups, has_least_groups) = shrink(edit searcher, dish, question, all_groups, rules)
     explanation.reasons.push(rules + groups)
     explanation.is_complete = has_least_rules and has_least_groups
+    explanation.has_spare_rules = not has_least_rules
     if rules.is_empty() or not explanation.is_complete { return explanation }
 
     suspects.retain(rule => not rules.has(rule))

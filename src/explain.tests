@@ -46,6 +46,12 @@ test "an explanation that ran out of steps says so" {
   expect not explained(parse(ramen), including(2), steps: each(0, 100, 1000)).is_complete
 }
 
+test "a rule that plays no part is only kept with a warning" (steps: u16) {
+  explanation = explained(parse(ramen), including(2), steps / 8)
+  rules = explanation.reasons[0].filter(cause => cause is :rule(_))
+  expect explanation.has_spare_rules or rules == [:rule(0), :rule(2)]
+}
+
 test "each reason is enough, has nothing to spare, and no further one is left" (seed: u32) {
   dish = model.random_dish(seed, max_options: 7)
   all_groups = List.filled_by(dish.groups.size, at => Cause.group(at))

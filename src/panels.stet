@@ -104,6 +104,7 @@ fn key_panel() -> Panel {
     (excludes, "Can't be ordered together"),
     (rule_tag("#", :forbids), "Rule that makes an option impossible"),
     (rule_tag("#", :forces), "Rule that forces an option"),
+    (rule_tag("#", :suspected), "Rule that may be to blame (undecided)"),
     (small_arc(is_filled: false), "Group that allows one pick at most"),
     (small_arc(is_filled: true), "Group that may allow several"),
     ("<g class='picks narrowed'>{tag("1–2", 0, 0)}</g>", "Real picks, narrower than written"),

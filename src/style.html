@@ -30,6 +30,8 @@ path { fill: none }
 .rule.excludes .wire { stroke-dasharray: 6 4 }
 .rule .end { fill: currentColor }
 .rule rect { fill: #fff; stroke: currentColor }
+.rule.suspected { color: #6b54b0 }
+.rule.suspected rect { fill: #efeafa; stroke-dasharray: 3 2 }
 .rule.forces { color: #b86e00 }
 .rule.forbids { color: #c5281c }
 .forces .wire, .forbids .wire { stroke-width: 2.6 }
