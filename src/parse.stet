@@ -65,7 +65,7 @@ pub fn parse(text: Str) -> Dish {
   var lines = List<(Int, Str)>()
   for index, line in text.lines() {
     content = unicode.trim(line)
-    if not content.is_empty() and not content.starts_with("#") { lines.push((index + 1, line)) }
+    if not content.is_empty() and not is_comment(content) { lines.push((index + 1, line)) }
   }
 
   (title_line, title) = lines.first() else fail Mistake { line: 1, problem: :no_dish_name }
@@ -91,6 +91,11 @@ pub fn parse(text: Str) -> Dish {
   }
 
   dish
+}
+
+// Menus have names such as "#1 Combo", which mustn't vanish.
+fn is_comment(content: Str) -> Bool {
+  content.starts_with("#") and content.get(1)?.is_digit() != true
 }
 
 fn dish_name(title: Str) -> Text? {

@@ -44,6 +44,11 @@ test "tabs, CR LF and a byte-order mark are accepted" {
   expect parse("\u{feff}Dish: D\r\nG: pick 1\r\n\ta\r\n") == parse("Dish: D\nG: pick 1\n a")
 }
 
+test "a numbered name isn't a comment" {
+  dish = parse("Dish: D\nG: pick 1\n #1 Combo\n #Egg\n #")
+  expect dish.options.map(option => option.name) == ["#1 Combo"]
+}
+
 test "limits that make no sense are refused" {
   limits = each("", "some", "-1", "2 to 1", "1 to", "1.5", "99999999999999999999")
   expect mistake_in("Dish: D\nG: pick {limits}\n a\n b") == (2, :bad_limits)
