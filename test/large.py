@@ -1,0 +1,61 @@
+#!/usr/bin/env python3
+# Runs large and hard dishes through the built program, and reads each result as XML.
+import collections
+import os
+import random
+import subprocess
+import xml.etree.ElementTree as ElementTree
+
+
+def marks(lines):
+    """Counts the classes of the options, links and arcs' tags in the picture, without its panels."""
+    text = "\n".join(["Dish: Test <&> \x01"] + lines)
+    run = subprocess.run([os.environ["PROGRAM"]], input=text.encode(), capture_output=True)
+    assert run.returncode == 0, run.stderr
+    group = "{http://www.w3.org/2000/svg}g"
+    picture = ElementTree.fromstring(run.stdout).find(group)
+    return collections.Counter(element.get("class") for element in picture.iter(group))
+
+
+def total(counts, kind):
+    return sum(count for name, count in counts.items() if name and name.startswith(kind))
+
+
+def random_dish(groups, rules):
+    rng = random.Random(1)
+    lines = []
+    for group in range(groups):
+        lines.append(f"G{group}: pick {rng.choice(['1', '1 to 2', 'up to 3', 'any'])}")
+        lines += [f" o{group * 10 + at}" for at in range(10)]
+    for _ in range(rules):
+        a, b = rng.sample(range(groups * 10), 2)
+        lines.append(f"o{a} {rng.choice(['needs', 'excludes', 'excludes'])} o{b}")
+    return lines
+
+
+# A thousand options are all settled at the default limit, and a planted mistake is found.
+counts = marks(random_dish(100, 500) + ["o0 needs o999", "o999 excludes o0"])
+assert total(counts, "option") == 1000 and total(counts, "rule") == 502, counts
+assert counts["option impossible"] >= 1 and counts["rule needs forbids"] >= 1, counts
+assert not any("undecided" in name or "suspected" in name for name in counts if name), counts
+
+# A dish that's far too large to solve is still drawn in full.
+counts = marks(random_dish(3000, 10000))
+assert counts["option undecided"] == 30000 and total(counts, "rule") == 10000, counts
+
+# Twelve bowls can't have different sauces out of eleven, but the search can't show that in time.
+lines = []
+for bowl in range(12):
+    lines.append(f"Bowl {bowl}: pick 1")
+    for sauce in range(11):
+        lines.append(f" s{sauce}b{bowl}")
+        lines += [f"s{sauce}b{bowl} excludes s{sauce}b{earlier}" for earlier in range(bowl)]
+counts = marks(lines)
+assert counts["option undecided"] == 132 and counts["picks undecided"] == 12, counts
+
+# Deep nesting, and a group that takes the search about as deep as the default limit lets it go.
+lines = []
+for depth in range(500):
+    lines += ["  " * depth + f"G{depth}: pick 1", "  " * depth + f" o{depth}"]
+assert marks(lines)["option unavoidable"] == 500
+assert total(marks(["G: pick 11000"] + [f" o{at}" for at in range(12000)]), "option") == 12000
