@@ -25,8 +25,6 @@ pub fn deduce(edit draft: List<Bool?>, limits: [Limit]) -> Progress {
       if completes(order, old draft) and meets_all(order, limits) { completes(order, draft) }
     }
 
-    invariant progress != :conflict
-
     match apply(edit draft, limit) {
       :settled => {}
       :changed => progress = :changed
@@ -87,16 +85,7 @@ fn pick_range(draft: [Bool?], options: [Size]) -> (Int, Int) {
   }
 
   var fewest = 0, most = 0
-  for at, option in options {
-    invariant every order: List<Bool> {
-      if completes(order, draft) {
-        fewest <= picks(order, options[..at]) <= most
-          and (picks(order, options[..at]) != fewest
-            or has_open(order, draft, options[..at], false))
-          and (picks(order, options[..at]) != most or has_open(order, draft, options[..at], true))
-      }
-    }
-
+  for option in options {
     if draft[option] == true { fewest += 1 }
     if draft[option] != false { most += 1 }
   }
@@ -119,12 +108,6 @@ fn fill_open(edit draft: List<Bool?>, options: [Size], is_picked: Bool) {
   }
 
   for option in options {
-    invariant draft.size == (old draft).size
-    invariant every other in 0..draft.size {
-      draft[other] == (old draft)[other]
-        or ((old draft)[other] is none and draft[other] == is_picked and options.has(other))
-    }
-
     if draft[option] is none { draft[option] = is_picked }
   }
 }

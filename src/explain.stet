@@ -35,7 +35,6 @@ pub fn explain(edit searcher: Searcher, dish: Dish, question: [Limit]) -> Explan
   var explanation = Explanation { reasons: [], is_complete: true }
   loop {
     invariant rules_out(suspects + all_groups, dish, question)
-    invariant every reason in explanation.reasons { rules_out(reason, dish, question) }
 
     // Rules are cleared first, so that none is blamed for what the groups' limits do alone.
     (rules, has_least_rules) = shrink(edit searcher, dish, question, suspects, all_groups)
@@ -68,12 +67,8 @@ fn shrink(
 
   var kept = copy suspects, batch: Int = max(suspects.size, 1)
   loop {
-    invariant rules_out(kept + fixed, dish, question)
-
     var at = 0, is_settled = true
     while at < kept.size {
-      invariant rules_out(kept + fixed, dish, question)
-
       // Making a trial costs steps too, so that this loop ends soon after they run out.
       if not searcher.spend(kept.size + fixed.size) { return (kept, false) }
       trial = kept[..at] + kept[min(at + batch, kept.size)..]

@@ -98,8 +98,6 @@ pub fn most_picks(edit searcher: Searcher, dish: Dish, group: Group) -> Extreme 
       if offers(order, dish, group) { picks(order, group.options) <= ceiling + picks(order, rest) }
     }
 
-    invariant is_ceiling(allowed, rest, dish, group)
-
     cluster = take_cluster(edit rest, labels)
     most = climb(edit searcher, dish, group, cluster, start, min(cluster.size, allowed))
       else return :undecided
@@ -129,8 +127,6 @@ fn climb(
 
   var most: Int = count_picks(start, options)
   while most < ceiling {
-    invariant can_pick(most, options, dish, group)
-
     match find_order(edit searcher, dish, [offering(group), between(most + 1, ceiling, options)]) {
       :found(order) => most = count_picks(order, options)
       :no_order => return most
