@@ -79,8 +79,8 @@ fn pick_range(draft: [Bool?], options: [Size]) -> (Int, Int) {
   claim every order: List<Bool> {
     if completes(order, draft) {
       result.0 <= picks(order, options) <= result.1
-        and (picks(order, options) != result.0 or has_open(order, draft, options, false))
-        and (picks(order, options) != result.1 or has_open(order, draft, options, true))
+        and (picks(order, options) != result.0 or fills_open_with(order, draft, options, false))
+        and (picks(order, options) != result.1 or fills_open_with(order, draft, options, true))
     }
   }
 
@@ -94,7 +94,7 @@ fn pick_range(draft: [Bool?], options: [Size]) -> (Int, Int) {
 }
 
 // Whether the order decides all of these options that are still open in the same way.
-spec fn has_open(order: [Bool], draft: [Bool?], options: [Size], is_picked: Bool) -> Bool {
+spec fn fills_open_with(order: [Bool], draft: [Bool?], options: [Size], is_picked: Bool) -> Bool {
   every option in options {
     if option < draft.size and draft[option] is none { has(order, option) == is_picked }
   }
@@ -102,7 +102,7 @@ spec fn has_open(order: [Bool], draft: [Bool?], options: [Size], is_picked: Bool
 
 fn fill_open(edit draft: List<Bool?>, options: [Size], is_picked: Bool) {
   claim every order: List<Bool> {
-    if completes(order, old draft) and has_open(order, old draft, options, is_picked) {
+    if completes(order, old draft) and fills_open_with(order, old draft, options, is_picked) {
       completes(order, draft)
     }
   }
