@@ -19,3 +19,21 @@
 5. When the search gives up, the diagram says "undecided". It never guesses, and an option with no
    mark can really be both taken and left.
 6. Every option and every rule is drawn, and no box or link hides another.
+
+## Other rules that a user would notice
+- If a dish has no valid order, every option is crossed out and none is unavoidable.
+- An option that a group's limits force or forbid alone is marked too, and no rule is blamed for it.
+- A rule that both forbids one option and forces another is red.
+- The limit is shared: finding a first order may use a third of it, and then each option and group
+  gets an equal share of what's left. `--limit 0` draws the dish with everything undecided.
+- Explaining the marks has as many steps again, and at least 100 million. If they run out, the
+  finding says so, and rules that may or may not be needed are violet instead of red or amber.
+- Rules are numbered from 1 in the order of the file. They may stand anywhere after the dish's name.
+- A rule links two different options. It can't name a group, or say "or".
+- A group that asks for more picks than it has options is a mistake. A maximum that's too high isn't.
+- The options of a group need different names, and so do groups that are side by side. No group's or
+  option's name may contain `>`, and no option's may have the word "needs" or "excludes".
+- A path may leave out steps. If it's the whole path of one option, it means that option.
+- A line that begins with `#` and a digit, such as "#1 Combo", isn't a comment.
+- Only the first mistake in a file is reported, and mistakes in the outline come before those in rules.
+- `--out` is refused if it's the file that was named as the dish.
