@@ -108,13 +108,17 @@ fn Tree.place_across(edit self, dish: Dish, edit columns: List<Column>) {
   for at, group in dish.groups {
     edit next_x = if group.owner is some(owner) { columns[owner].next_group_x } else { next_top_x }
     left = replace(edit next_x, next_x + group_widths[at] + group_gap)
-    @groups[at].x = left + (group_widths[at] - @groups[at].width) / 2
-
     var x = left + (group_widths[at] - side_by_side(group.options, columns)) / 2
     for option in group.options {
       @options[option].place_in(edit columns[option], x)
       x += columns[option].width + option_gap
     }
+
+    // The group goes over the middle of its fan, as far as its own column allows.
+    first = @options[group.options[0]].node.center()
+    last = @options[group.options[group.options.size - 1]].node.center()
+    edit node = @groups[at]
+    node.x = ((first + last - node.width) / 2).clamp(left, left + group_widths[at] - node.width)
   }
 }
 

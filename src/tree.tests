@@ -11,6 +11,12 @@ test "a group is centered over its options, under the dish" {
   expect tree.root.center() == 128 and tree.groups[0].center() == 128
 }
 
+test "a fan stays even when one option's column is much wider" {
+  tree = lay_out(parse("Dish: D\nG: pick 1\n a\n b\n  H: pick 1\n   c\n   d\n   e\na needs b"))
+  expect tree.groups[0].center() * 2
+    == tree.options[0].node.center() + tree.options[1].node.center()
+}
+
 test "boxes are inside the tree, below their parents and clear of each other" (seed: u32) {
   dish = model.wordy_dish(seed)
   tree = lay_out(dish)
