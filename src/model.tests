@@ -133,3 +133,21 @@ pub fn wordy_dish(seed: u32) -> Dish {
   for edit option in dish.options { option.name += suffixes[rng.below(4)] }
   dish
 }
+
+// Returns a larger random dish whose names are awkward, and are often shared by different groups
+// and options.
+pub fn namesake_dish(seed: u32) -> Dish {
+  var rng = random.new(seed), dish = random_dish(seed, max_options: 20)
+  var names: List<Text> = ["Large", "Size", "#1 Combo", "Hot: very", "Crème brûlée", "<b & \"c\""]
+  for at, group in copy dish.groups {
+    rng.shuffle(edit names)
+    for place, option in group.options { dish.options[option].name = names[place] }
+
+    name = ["Size", "Large", "Step 1: base"][rng.below(3)]
+    if not dish.groups.any(other => other.owner == group.owner and other.name == name) {
+      dish.groups[at].name = name
+    }
+  }
+
+  dish
+}

@@ -1,3 +1,6 @@
+import ./model
+import ./outline
+
 fn mistake_in(text: Str) -> (Int, Problem)? {
   _ = parse(text) catch mistake { return (mistake.line, mistake.problem) }
   none
@@ -33,6 +36,12 @@ test "an outline becomes nested groups and options" {
   }
 
   expect dish.parent(1) == 0 and dish.parent(2) is none
+}
+
+test "a dish reads back from its file, however that's written" (seed: u32, style: u32) {
+  for dish in [model.wordy_dish(seed), model.namesake_dish(seed)] {
+    expect parse(outline.text_of(dish, style)) == dish
+  }
 }
 
 test "limits read back as they were written" {
@@ -97,6 +106,25 @@ test "rules can stand anywhere, and ignore case" {
 test "a path tells namesakes apart" {
   (path, target) = each(("Size > Large", 1), ("Gyoza>Large", 3), ("Side > Gyoza > Size > Large", 3))
   expect parse("{sizes}\nSmall needs {path}").rules[0].target == target
+}
+
+test "a shortened path is refused before it's taken for another option" (seed: u32, kept: u32) {
+  dish = model.namesake_dish(seed)
+  names = Names.new(dish)
+  paths = List.filled_by(dish.options.size, option => outline.path_to(dish, option))
+  for option, path in paths {
+    var steps = List<Text>()
+    for at, step in path {
+      if at == path.size - 1 or ((kept >> (at % 32)) & 1) == 1 { steps.push(step) }
+    }
+
+    found = names.matches(steps.join(" > "))
+    if paths.find(steps) is some(whole) {
+      expect found == [whole]
+    } else {
+      expect found.has(option)
+    }
+  }
 }
 
 test "only a shared name is written as a path" {
