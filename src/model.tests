@@ -143,7 +143,7 @@ pub fn namesake_dish(seed: u32) -> Dish {
     rng.shuffle(edit names)
     for place, option in group.options { dish.options[option].name = names[place] }
 
-    name = ["Size", "Large", "Step 1: base"][rng.below(3)]
+    name = ["Size", "Large", "Step 1: base", "Dietary needs", "Excludes nuts"][rng.below(5)]
     if not dish.groups.any(other => other.owner == group.owner and other.name == name) {
       dish.groups[at].name = name
     }

@@ -209,13 +209,31 @@ fn parse_rule(content: Str, names: Names) -> Rule {
   }
 
   words = unicode.words(content)
-  [kind] = words.filter_map(rule_kind) else fail Problem.bad_rule
-  sides = words.split_where(word => rule_kind(word) is not none)
-  subject = find_option(sides[0].join(" "), names)
-  target = find_option(sides[1].join(" "), names)
+  (at, kind) = find_rule_word(words, names) else fail Problem.bad_rule
+  subject = find_option(words[..at].join(" "), names)
+  target = find_option(words[at + 1..].join(" "), names)
   if subject == target { fail Problem.rule_on_itself }
   Rule { subject, kind, target }
 }
+
+// A path may pass through a group such as "Dietary needs". So if several words could be the rule's,
+// it's the only one that has an option on each side.
+fn find_rule_word(words: [Str], names: Names) -> (Size, RuleKind)? {
+  var candidates = List<(Size, RuleKind)>()
+  for at, word in words {
+    if rule_kind(word) is some(kind) { candidates.push((at, kind)) }
+  }
+
+  if candidates.size > 1 {
+    candidates.retain(
+      ((at, _)) => is_option(words[..at], names) and is_option(words[at + 1..], names)
+    )
+  }
+
+  if candidates is [only] { only } else { none }
+}
+
+fn is_option(words: [Str], names: Names) -> Bool { not names.matches(words.join(" ")).is_empty() }
 
 fn find_option(name: Str, names: Names) -> Size {
   if name.is_empty() { fail Problem.bad_rule }

@@ -137,6 +137,34 @@ test "a group's name may contain a rule's word" {
   expect parse("Dish: D\nDietary needs: pick any\n Vegan").groups[0].name == "Dietary needs"
 }
 
+test "the path that's suggested for a namesake works, even if it has a rule's word" {
+  text = "Dish: D\nDietary needs: pick 1\n None\nSauce: pick 1\n None\n Soy"
+  expect mistake_in("{text}\nNone excludes Soy")
+    == (7, :ambiguous_option("None", "Dietary needs > None"))
+  expect parse("{text}\nDietary needs > None excludes Soy\nSoy needs Dietary needs > None").rules
+    == [
+      Rule { subject: 0, kind: :excludes, target: 2 },
+      Rule { subject: 2, kind: :needs, target: 0 },
+    ]
+}
+
+test "a rule that can be read in two ways is refused" {
+  text = """
+    Dish: D
+    G: pick any
+      a
+      b
+        c needs d: pick any
+          e
+    a needs b: pick any
+      c
+    d: pick any
+      e
+    """
+
+  expect mistake_in("{text}\na needs b > c needs d > e") == (11, :bad_rule)
+}
+
 test "a mistake in a rule is reported with its line" {
   (rule, problem) = each(
     ("Small needs", Problem.bad_rule),
