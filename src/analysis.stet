@@ -1,5 +1,5 @@
 // Tests a whole dish, and shares the search's steps among its options and groups.
-import ./dish { Dish }
+import ./dish { Dish, is_consistent }
 import ./explain { Explanation, explain }
 import ./extremes { Extreme, fewest_picks, is_fewest, is_most, most_picks }
 import ./limit { Limit, has }
@@ -39,6 +39,7 @@ spec fn is_explained(finding: Finding, dish: Dish, option: Size) -> Bool {
 
 pub fn analyze(dish: Dish, steps: Size) -> Analysis {
   require dish.options.all(option => option.group < dish.groups.size)
+  proved require is_consistent(dish)
   claim result.findings.size == dish.options.size and result.spans.size == dish.groups.size
   claim every option, finding in result.findings {
     is_true_of(finding.verdict, dish, option) and is_explained(finding, dish, option)

@@ -1,7 +1,7 @@
 // Puts the whole picture together, as an SVG file.
 import markup
 import ./analysis { Analysis }
-import ./dish { Dish }
+import ./dish { Dish, is_consistent }
 import ./draw_links { draw_links }
 import ./draw_tree { draw_tree }
 import ./marks { blame_rules }
@@ -15,6 +15,8 @@ const style: Html = embed "style.html"
 const margin = 28
 
 pub fn draw(dish: Dish, analysis: Analysis) -> Text {
+  proved require is_consistent(dish)
+
   tree = lay_out(dish)
   routes = route_rules(dish, tree)
   blames = blame_rules(dish.rules.size, analysis)

@@ -22,6 +22,34 @@ pub data Group {
 pub type RuleKind = needs | excludes
 pub data Rule { subject: Size, kind: RuleKind, target: Size }
 
+// Whether the dish's options, groups, owners and rules agree with each other.
+pub spec fn is_consistent(dish: Dish) -> Bool {
+  dish.groups.size > 0
+    and is_tree(dish.options, dish.groups)
+    and (every group in dish.groups { has_enough_options(group) })
+    and every rule in dish.rules { links_two(rule, dish.options.size) }
+}
+
+// Each option is listed once, by the group that it says it's in and by no other. A group's owner is
+// in an earlier group, so nothing is nested in itself.
+pub spec fn is_tree(options: [Option], groups: [Group]) -> Bool {
+  (every at, option in options {
+    option.group < groups.size and groups[option.group].options.has(at)
+  })
+    and every at, group in groups {
+      (every option in group.options { option < options.size and options[option].group == at })
+        and (every i in 1..group.options.size { group.options[i - 1] < group.options[i] })
+        and (if group.owner is some(owner) { owner < options.size and options[owner].group < at })
+        and if group.most is some(most) { group.least <= most }
+    }
+}
+
+pub spec fn has_enough_options(group: Group) -> Bool { group.options.size >= max(group.least, 1) }
+
+pub spec fn links_two(rule: Rule, option_count: Int) -> Bool {
+  rule.subject < option_count and rule.target < option_count and rule.subject != rule.target
+}
+
 // Returns the option that `option` is nested in.
 pub fn Dish.parent(self, option: Size) -> Size? { @groups[@options[option].group].owner }
 

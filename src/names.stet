@@ -6,8 +6,15 @@ pub type Names { options: Directory, groups: Directory }
 
 // Each path runs from a top-level group down to the thing itself.
 type Directory { paths: List<List<Text>> = [], by_name: Map<Text, List<Size>> = Map() }
+  claim every _, namesakes in @by_name {
+    every index in namesakes { index < @paths.size }
+  }
+
+pub spec fn Names.option_count(self) -> Int { @options.paths.size }
 
 fn Directory.add(edit self, take path: List<Text>) {
+  claim @paths.size == old @paths.size + 1
+
   @by_name.get_or_insert(unicode.name_key(path[path.size - 1]), []).push(@paths.size)
   @paths.push(path)
 }
@@ -20,6 +27,8 @@ fn Directory.label(self, index: Size) -> Text {
 }
 
 pub fn Names.new(dish: Dish) -> Names {
+  claim result.option_count() == dish.options.size
+
   var options = Directory {}, groups = Directory {}
   for group, _ in dish.groups { groups.add(path_to_group(dish, group)) }
   for option in dish.options { options.add(groups.paths[option.group] + [option.name]) }
@@ -45,6 +54,8 @@ pub fn Names.group(self, group: Size) -> Text { @groups.label(group) }
 // Returns the options that `reference` could mean. It may leave out steps of the path, but a whole
 // path always means just one option.
 pub fn Names.matches(self, reference: Str) -> List<Size> {
+  claim every option in result { option < @option_count() }
+
   keys = reference.split('>').map(unicode.name_key)
   namesakes = @options.by_name.get(keys[keys.size - 1]) else return []
   found = namesakes.filter(option => follows(@options.paths[option], keys))

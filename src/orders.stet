@@ -1,5 +1,5 @@
 // What a valid order of a dish is, and how to ask the search for one.
-import ./dish { Dish, Group, Rule }
+import ./dish { Dish, Group, Rule, is_consistent }
 import ./limit { Condition, Limit, has, holds, meets, meets_all, picks }
 import ./search { Answer, Searcher }
 
@@ -29,6 +29,14 @@ pub spec fn obeys(order: [Bool], rule: Rule) -> Bool {
 pub spec fn is_valid(order: [Bool], dish: Dish) -> Bool {
   (every group in dish.groups { is_nested(order, group) and is_within_limits(order, group) })
     and every rule in dish.rules { obeys(order, rule) }
+}
+
+// Validity goes by each group's list of options, and verdicts go by each option's own group. If
+// those disagreed, an order could have "Hot" without the "Miso" that it's nested in.
+pub proof fn nothing_is_picked_without_its_parent(order: [Bool], dish: Dish, option: Size) {
+  require is_consistent(dish) and option < dish.options.size
+  require is_valid(order, dish) and has(order, option)
+  claim if dish.parent(option) is some(parent) { has(order, parent) }
 }
 
 // A rule or a group's limits, by its position in the dish.

@@ -1,6 +1,8 @@
 // Reads a dish from an indented outline. README.md describes the format.
 import unicode
-import ./dish { Dish, Group, Option, Rule, RuleKind }
+import ./dish {
+  Dish, Group, Option, Rule, RuleKind, has_enough_options, is_consistent, is_tree, links_two,
+}
 import ./names { Names }
 
 pub data Mistake { line: Int, problem: Problem }
@@ -61,7 +63,29 @@ type Level {
 // `levels` runs from the dish down to the latest line.
 type Outline { dish: Dish, levels: List<Level> }
 
+// A group is only checked when its level is closed, since more options may come until then.
+spec fn Outline.is_sound(self) -> Bool {
+  is_tree(@dish.options, @dish.groups)
+    and @dish.rules.size == 0
+    and (every level in @levels { is_in(level.node, @dish) })
+    and (@dish.groups.size > 0 or (@levels.size > 0 and @levels[0].node == :dish))
+    and every at, group in @dish.groups {
+      has_enough_options(group)
+        or any level in @levels { level.node is :group(open) and open == at }
+    }
+}
+
+spec fn is_in(node: Node, dish: Dish) -> Bool {
+  match node {
+    :dish => true
+    :group(at) => at < dish.groups.size
+    :option(at) => at < dish.options.size
+  }
+}
+
 pub fn parse(text: Str) -> Dish {
+  claim if succeeds { is_consistent(result) }
+
   var lines = List<(Int, Str)>()
   for index, line in text.lines() {
     content = unicode.trim(line)
@@ -76,16 +100,24 @@ pub fn parse(text: Str) -> Dish {
   }
 
   for (line, content) in lines[1..] {
+    invariant outline.is_sound()
+
     if is_rule(content) { continue }
     outline.add(line, content) catch Problem(problem) { fail Mistake { line, problem } }
   }
 
-  while not outline.levels.is_empty() { outline.close_level() }
+  while not outline.levels.is_empty() {
+    invariant outline.is_sound()
+
+    outline.close_level()
+  }
 
   // Rules are read last, since one may name an option that's further down.
   var dish = take outline.dish
   names = Names.new(dish)
   for (line, content) in lines[1..] {
+    invariant is_consistent(dish) and dish.options.size == names.option_count()
+
     if not is_rule(content) { continue }
     dish.rules.push(parse_rule(content, names) catch problem { fail Mistake { line, problem } })
   }
@@ -108,8 +140,13 @@ fn dish_name(title: Str) -> Text? {
 fn tidy(text: Str) -> Text { unicode.words(text).join(" ") }
 
 fn Outline.add(edit self, line: Int, content: Str) {
+  proved require @is_sound()
+  claim if succeeds { @is_sound() }
+
   (indent, rest) = unicode.split_prefix_where(content, c => c.is_space())
   while @levels.size > 1 and not is_deeper(indent, @levels[@levels.size - 1].indent) {
+    invariant @is_sound()
+
     @close_level()
   }
 
@@ -139,6 +176,9 @@ fn is_deeper(indent: Str, other: Str) -> Bool {
 }
 
 fn Outline.close_level(edit self) {
+  proved require @is_sound()
+  claim if succeeds { @is_sound() }
+
   Level { node, line, .. } = @levels.pop() else panic("a level is open")
   match node {
     :dish => if @dish.groups.is_empty() { fail Mistake { line, problem: :no_groups } }
@@ -204,6 +244,8 @@ fn is_rule(content: Str) -> Bool {
 }
 
 fn parse_rule(content: Str, names: Names) -> Rule {
+  claim if succeeds { links_two(result, names.option_count()) }
+
   if not unicode.split_prefix_where(content, c => c.is_space()).0.is_empty() {
     fail Problem.indented_rule
   }
