@@ -3,7 +3,10 @@ import ./dish { Dish, is_consistent }
 import ./explain { Explanation, explain }
 import ./extremes { Extreme, fewest_picks, is_fewest, is_most, most_picks }
 import ./limit { Limit, has }
-import ./orders { Cause, find_order, including, is_offered, is_valid_under, offering, without }
+import ./orders {
+  Cause, find_order, including, is_offered, is_part_of, is_valid, is_valid_under, is_valid_without,
+  offering, without,
+}
 import ./search { Searcher }
 import ./verdict { Verdict, is_true_of, judge }
 
@@ -15,26 +18,48 @@ pub data Span { fewest: Extreme, most: Extreme }
 // There's a finding for each option, and a span for each group.
 pub data Analysis { findings: List<Finding>, spans: List<Span> }
 
-// Whether the verdict would still stand if these were the dish's only rules and limits.
-spec fn is_enough(causes: [Cause], verdict: Verdict, dish: Dish, option: Size) -> Bool {
+// Whether the order is as the verdict says that every valid one is.
+pub spec fn bears_out(order: [Bool], verdict: Verdict, dish: Dish, option: Size) -> Bool {
   if option >= dish.options.size or dish.options[option].group >= dish.groups.size { return false }
-  every order: List<Bool> {
-    if is_valid_under(order, dish, causes) {
-      match verdict {
-        :impossible => not has(order, option)
-        :unavoidable => has(order, option)
-        :implied =>
-          has(order, option) or not is_offered(order, dish.groups[dish.options[option].group])
-        :free | :undecided => false
+  match verdict {
+    :impossible => not has(order, option)
+    :unavoidable => has(order, option)
+    :implied => has(order, option) or not is_offered(order, dish.groups[dish.options[option].group])
+    :free | :undecided => false
+  }
+}
+
+// Whether the verdict would still stand if these were the dish's only rules and limits.
+pub spec fn is_enough(causes: [Cause], verdict: Verdict, dish: Dish, option: Size) -> Bool {
+  if option >= dish.options.size or dish.options[option].group >= dish.groups.size { return false }
+  (every cause in causes { is_part_of(cause, dish) }) and every order: List<Bool> {
+    if is_valid_under(order, dish, causes) { bears_out(order, verdict, dish, option) }
+  }
+}
+
+// Whether dropping any one of the reason's rules would let an order escape the verdict. If the dish
+// can't be ordered at all, that's the problem to explain, so any order counts.
+pub spec fn has_no_spare_rule(reason: [Cause], verdict: Verdict, dish: Dish, option: Size) -> Bool {
+  every cause in reason {
+    if cause is :rule(_) {
+      any order: List<Bool> {
+        is_valid_without(order, dish, reason, cause)
+          and (not bears_out(order, verdict, dish, option) or cannot_be_ordered(dish))
       }
     }
   }
 }
 
-spec fn is_explained(finding: Finding, dish: Dish, option: Size) -> Bool {
+pub spec fn cannot_be_ordered(dish: Dish) -> Bool {
+  every order: List<Bool> { not is_valid(order, dish) }
+}
+
+pub spec fn is_explained(finding: Finding, dish: Dish, option: Size) -> Bool {
   why = finding.why else return finding.verdict is :free | :undecided
-  why.reasons.size > 0
-    and every reason in why.reasons { is_enough(reason, finding.verdict, dish, option) }
+  why.reasons.size > 0 and every index, reason in why.reasons {
+    is_enough(reason, finding.verdict, dish, option)
+      and if why.is_firm(index) { has_no_spare_rule(reason, finding.verdict, dish, option) }
+  }
 }
 
 pub fn analyze(dish: Dish, steps: Size) -> Analysis {
@@ -102,6 +127,11 @@ fn explain_verdicts(edit searcher: Searcher, dish: Dish, verdicts: [Verdict]) ->
     }
 
     why = searcher.with_share(jobs_left, share => explain(edit share, dish, question))
+    prove every reason in why.reasons { is_enough(reason, verdict, dish, option) }
+    prove every index, reason in why.reasons {
+      if why.is_firm(index) { has_no_spare_rule(reason, verdict, dish, option) }
+    }
+
     findings.push(Finding { verdict, why })
     jobs_left -= 1
   }

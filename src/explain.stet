@@ -1,7 +1,9 @@
 // Finds the rules and group limits that are to blame when no valid order answers a question.
 import ./dish { Dish }
 import ./limit { Limit, meets_all }
-import ./orders { Cause, find_order_under, is_valid, is_valid_under }
+import ./orders {
+  Cause, find_order_under, is_part_of, is_valid, is_valid_under, is_valid_without, respects,
+}
 import ./search { Searcher }
 
 // Each reason is enough by itself, and no two share a rule. If the explanation is complete, no
@@ -18,6 +20,22 @@ pub spec fn rules_out(causes: [Cause], dish: Dish, question: [Limit]) -> Bool {
   }
 }
 
+// Whether the reason at this position is said to have no rule to spare.
+pub spec fn Explanation.is_firm(self, index: Int) -> Bool {
+  not @has_spare_rules or index < @reasons.size - 1
+}
+
+// Whether dropping any one of the reason's rules would let an order answer the question.
+pub spec fn needs_every_rule(reason: [Cause], dish: Dish, question: [Limit]) -> Bool {
+  every cause in reason {
+    if cause is :rule(_) {
+      any order: List<Bool> {
+        is_valid_without(order, dish, reason, cause) and meets_all(order, question)
+      }
+    }
+  }
+}
+
 // One trial may use this fraction of the steps that are left, so a hard one doesn't starve the
 // rest.
 const trial_shares = 4
@@ -29,16 +47,31 @@ pub fn explain(edit searcher: Searcher, dish: Dish, question: [Limit]) -> Explan
 
   claim not result.reasons.is_empty()
   claim every reason in result.reasons { rules_out(reason, dish, question) }
+  claim every reason in result.reasons {
+    every cause in reason { is_part_of(cause, dish) }
+  }
+
+  claim every index, reason in result.reasons {
+    if result.is_firm(index) { needs_every_rule(reason, dish, question) }
+  }
 
   all_groups = List.filled_by(dish.groups.size, at => Cause.group(at))
   var suspects = List.filled_by(dish.rules.size, at => Cause.rule(at))
   var explanation = Explanation { reasons: [], is_complete: true }
   loop {
     invariant rules_out(suspects + all_groups, dish, question)
+    invariant every cause in suspects + all_groups { is_part_of(cause, dish) }
+    invariant every reason in explanation.reasons {
+      every cause in reason { is_part_of(cause, dish) }
+    }
+
+    invariant every reason in explanation.reasons { needs_every_rule(reason, dish, question) }
 
     // Rules are cleared first, so that none is blamed for what the groups' limits do alone.
     (rules, has_least_rules) = shrink(edit searcher, dish, question, suspects, all_groups)
     (groups, has_least_groups) = shrink(edit searcher, dish, question, all_groups, rules)
+    prove every cause in rules + groups { is_part_of(cause, dish) }
+    prove if has_least_rules { needs_every_rule(rules + groups, dish, question) }
     explanation.reasons.push(rules + groups)
     explanation.is_complete = has_least_rules and has_least_groups
     explanation.has_spare_rules = not has_least_rules
@@ -53,6 +86,21 @@ pub fn explain(edit searcher: Searcher, dish: Dish, question: [Limit]) -> Explan
   }
 }
 
+// Whether an order answers the question once `suspect` is dropped from `kept`.
+spec fn is_needed(
+  suspect: Cause,
+  kept: [Cause],
+  fixed: [Cause],
+  dish: Dish,
+  question: [Limit],
+) -> Bool {
+  any order: List<Bool> {
+    is_valid_under(order, dish, fixed)
+      and (every cause in kept { cause == suspect or respects(order, dish, cause) })
+      and meets_all(order, question)
+  }
+}
+
 // Drops the suspects that aren't needed beside `fixed`, in ever smaller batches. Also returns
 // whether each one that's left was shown to be needed.
 fn shrink(
@@ -64,11 +112,19 @@ fn shrink(
 ) -> (List<Cause>, Bool) {
   proved require rules_out(suspects + fixed, dish, question)
   claim rules_out(result.0 + fixed, dish, question)
+  claim every cause in result.0 { suspects.has(cause) }
+  claim if result.1 {
+    every cause in result.0 { is_needed(cause, result.0, fixed, dish, question) }
+  }
 
   var kept = copy suspects, batch: Int = max(suspects.size, 1)
   loop {
     var at = 0, is_settled = true
     while at < kept.size {
+      invariant if batch == 1 and is_settled {
+        at <= kept.size and every i in 0..at { is_needed(kept[i], kept, fixed, dish, question) }
+      }
+
       // Making a trial costs steps too, so that this loop ends soon after they run out.
       if not searcher.spend(kept.size + fixed.size) { return (kept, false) }
       trial = kept[..at] + kept[min(at + batch, kept.size)..]

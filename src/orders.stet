@@ -42,6 +42,13 @@ pub proof fn nothing_is_picked_without_its_parent(order: [Bool], dish: Dish, opt
 // A rule or a group's limits, by its position in the dish.
 pub type Cause = rule(Size) | group(Size)
 
+pub spec fn is_part_of(cause: Cause, dish: Dish) -> Bool {
+  match cause {
+    :rule(at) => at < dish.rules.size
+    :group(at) => at < dish.groups.size
+  }
+}
+
 pub spec fn respects(order: [Bool], dish: Dish, cause: Cause) -> Bool {
   match cause {
     :rule(at) => at < dish.rules.size and obeys(order, dish.rules[at])
@@ -53,6 +60,15 @@ pub spec fn respects(order: [Bool], dish: Dish, cause: Cause) -> Bool {
 pub spec fn is_valid_under(order: [Bool], dish: Dish, causes: [Cause]) -> Bool {
   (every group in dish.groups { is_nested(order, group) })
     and every cause in causes { respects(order, dish, cause) }
+}
+
+// Whether the order would be valid if the dish kept all of its groups' limits, but only those of
+// its rules that are in `causes` and aren't `dropped`.
+pub spec fn is_valid_without(order: [Bool], dish: Dish, causes: [Cause], dropped: Cause) -> Bool {
+  (every group in dish.groups { is_nested(order, group) and is_within_limits(order, group) })
+    and every cause in causes {
+      cause == dropped or cause is :group(_) or respects(order, dish, cause)
+    }
 }
 
 // Looks for a valid order that also meets the limits in `question`.
@@ -77,6 +93,10 @@ pub fn find_order_under(
   causes: [Cause],
   question: [Limit],
 ) -> Answer {
+  claim if result is :found(order) {
+    is_valid_under(order, dish, causes) and meets_all(order, question)
+  }
+
   claim if result is :no_order {
     every order: List<Bool> {
       not (is_valid_under(order, dish, causes) and meets_all(order, question))
