@@ -62,17 +62,21 @@ pub spec fn is_explained(finding: Finding, dish: Dish, option: Size) -> Bool {
   }
 }
 
+pub spec fn Analysis.describes(self, dish: Dish) -> Bool {
+  @findings.size == dish.options.size
+    and @spans.size == dish.groups.size
+    and (every option, finding in @findings {
+      is_true_of(finding.verdict, dish, option) and is_explained(finding, dish, option)
+    })
+    and every at, span in @spans {
+      is_fewest(span.fewest, dish, dish.groups[at]) and is_most(span.most, dish, dish.groups[at])
+    }
+}
+
 pub fn analyze(dish: Dish, steps: Size) -> Analysis {
   require dish.options.all(option => option.group < dish.groups.size)
   proved require is_consistent(dish)
-  claim result.findings.size == dish.options.size and result.spans.size == dish.groups.size
-  claim every option, finding in result.findings {
-    is_true_of(finding.verdict, dish, option) and is_explained(finding, dish, option)
-  }
-
-  claim every at, span in result.spans {
-    is_fewest(span.fewest, dish, dish.groups[at]) and is_most(span.most, dish, dish.groups[at])
-  }
+  claim result.describes(dish)
 
   // The first order is built from nothing, and so gets a large share. Later ones are repairs of it.
   var searcher = Searcher.new(dish.options.size, steps)

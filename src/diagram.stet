@@ -15,7 +15,7 @@ const style: Html = embed "style.html"
 const margin = 28
 
 pub fn draw(dish: Dish, analysis: Analysis) -> Text {
-  proved require is_consistent(dish)
+  proved require is_consistent(dish) and analysis.describes(dish)
 
   tree = lay_out(dish)
   routes = route_rules(dish, tree)

@@ -1,5 +1,7 @@
 // How each verdict is shown, on its option and on the rules that are to blame for it.
-import ./analysis { Analysis }
+import ./analysis { Analysis, Finding, bears_out, has_no_spare_rule, is_enough }
+import ./dish { Dish }
+import ./orders { Cause, is_nested, is_valid_under, is_within_limits, obeys }
 import ./verdict { Verdict }
 
 // From the least serious to the most. These names, and those of the verdicts, are classes in
@@ -20,19 +22,161 @@ table blame_for(verdict: Verdict) -> Blame {
   :free or :undecided      => :innocent
 }
 
+// The highlight that the rules in a reason call for.
+spec fn due(verdict: Verdict, is_firm: Bool) -> Blame {
+  match verdict {
+    _ if not is_firm => :suspected
+    :impossible => :forbids
+    :unavoidable | :implied => :forces
+    :free | :undecided => :innocent
+  }
+}
+
+// Whether one of the finding's reasons has the rule, and calls for this highlight.
+spec fn calls_for(finding: Finding, rule: Size, blame: Blame) -> Bool {
+  why = finding.why else return false
+  any index, reason in why.reasons {
+    reason.has(:rule(rule)) and due(finding.verdict, why.is_firm(index)) == blame
+  }
+}
+
+spec fn is_called_for(blames: [Blame], findings: [Finding]) -> Bool {
+  every rule, blame in blames {
+    blame == :innocent or any finding in findings { calls_for(finding, rule, blame) }
+  }
+}
+
+// Whether each of the causes that's a rule is highlighted at least as seriously as `least`.
+spec fn covers(blames: [Blame], causes: [Cause], least: Blame) -> Bool {
+  every cause in causes {
+    if cause is :rule(at) { at < blames.size and Int(blames[at]) >= Int(least) }
+  }
+}
+
+spec fn shows(blames: [Blame], finding: Finding) -> Bool {
+  why = finding.why else return true
+  every index, reason in why.reasons {
+    covers(blames, reason, due(finding.verdict, why.is_firm(index)))
+  }
+}
+
+pub spec fn highlights(blames: [Blame], findings: [Finding]) -> Bool {
+  is_called_for(blames, findings) and every finding in findings { shows(blames, finding) }
+}
+
 // Returns how to highlight each rule, which is by the most serious thing that it's blamed for.
 pub fn blame_rules(rule_count: Size, analysis: Analysis) -> List<Blame> {
+  claim result.size == rule_count and highlights(result, analysis.findings)
+
   var blames = List.filled(rule_count, Blame.innocent)
-  for finding in analysis.findings {
+  for option, finding in analysis.findings {
+    invariant is_called_for(blames, analysis.findings)
+    invariant every done in analysis.findings[..option] { shows(blames, done) }
+
     why = finding.why else continue
     for index, reason in why.reasons {
+      invariant is_called_for(blames, analysis.findings)
+      invariant every done in analysis.findings[..option] { shows(blames, done) }
+      invariant every i in 0..index {
+        covers(blames, why.reasons[i], due(finding.verdict, why.is_firm(i)))
+      }
+
       is_rough = why.has_spare_rules and index == why.reasons.size - 1
       blame = if is_rough { Blame.suspected } else { blame_for(finding.verdict) }
-      for cause in reason {
-        if cause is :rule(at) and Int(blame) > Int(blames[at]) { blames[at] = blame }
-      }
+      raise(edit blames, reason, blame)
     }
   }
 
   blames
+}
+
+fn raise(edit blames: List<Blame>, reason: [Cause], blame: Blame) {
+  claim blames.size == old blames.size and covers(blames, reason, blame)
+  claim every at, now in blames {
+    now == (old blames)[at]
+      or (now == blame and reason.has(:rule(at)) and Int(now) > Int((old blames)[at]))
+  }
+
+  for cause in reason {
+    if cause is :rule(at) and Int(blame) > Int(blames[at]) { blames[at] = blame }
+  }
+}
+
+// The rest of this module says what the highlights mean to someone who reads the diagram.
+
+// Whether the order would be valid if the dish only had the rules that are highlighted at least as
+// seriously as `least`.
+spec fn obeys_highlighted(order: [Bool], dish: Dish, blames: [Blame], least: Blame) -> Bool {
+  (every group in dish.groups { is_nested(order, group) and is_within_limits(order, group) })
+    and every at, rule in dish.rules {
+      if at < blames.size and Int(blames[at]) >= Int(least) { obeys(order, rule) }
+    }
+}
+
+// Deleting every rule that isn't highlighted would leave the option's mark true. If it has a firm
+// reason, the violet rules could go too, and for a cross so could the amber ones.
+pub proof fn highlighted_rules_are_enough(
+  dish: Dish,
+  analysis: Analysis,
+  blames: [Blame],
+  option: Size,
+  order: List<Bool>,
+) {
+  require analysis.describes(dish) and highlights(blames, analysis.findings)
+  require option < dish.options.size and analysis.findings[option].verdict is not :free | :undecided
+
+  spec finding = analysis.findings[option]
+  spec color = if finding.verdict == :impossible { Blame.forbids } else { Blame.forces }
+  claim if obeys_highlighted(order, dish, blames, :suspected) {
+    bears_out(order, finding.verdict, dish, option)
+  }
+
+  claim if finding.why is some(why)
+      and why.is_firm(0)
+      and obeys_highlighted(order, dish, blames, color) {
+    bears_out(order, finding.verdict, dish, option)
+  }
+
+  if finding.why is some(why) {
+    prove is_enough(why.reasons[0], finding.verdict, dish, option)
+    prove covers(blames, why.reasons[0], due(finding.verdict, why.is_firm(0)))
+    prove if obeys_highlighted(order, dish, blames, :suspected) {
+      is_valid_under(order, dish, why.reasons[0])
+    }
+
+    prove if why.is_firm(0) and obeys_highlighted(order, dish, blames, color) {
+      is_valid_under(order, dish, why.reasons[0])
+    }
+  }
+}
+
+// Whether the rule is one of a set that causes the option's mark, and wouldn't without it.
+spec fn is_to_blame(rule: Size, finding: Finding, dish: Dish, option: Size) -> Bool {
+  why = finding.why else return false
+  any reason in why.reasons {
+    reason.has(:rule(rule))
+      and is_enough(reason, finding.verdict, dish, option)
+      and has_no_spare_rule(reason, finding.verdict, dish, option)
+  }
+}
+
+// Staff are never sent to change a rule that plays no part.
+pub proof fn red_and_amber_rules_are_needed(
+  dish: Dish,
+  analysis: Analysis,
+  blames: [Blame],
+  rule: Size,
+) {
+  require analysis.describes(dish) and highlights(blames, analysis.findings) and rule < blames.size
+  claim if blames[rule] == :forbids {
+    any option, finding in analysis.findings {
+      finding.verdict == :impossible and is_to_blame(rule, finding, dish, option)
+    }
+  }
+
+  claim if blames[rule] == :forces {
+    any option, finding in analysis.findings {
+      finding.verdict is :unavoidable | :implied and is_to_blame(rule, finding, dish, option)
+    }
+  }
 }
