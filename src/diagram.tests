@@ -1,13 +1,18 @@
-// These tests read the marks back from the SVG, in which each option, group and link has a line.
+// These tests read the diagram back from its SVG.
 import ./analysis { analyze }
 import ./model
 import ./orders { Cause }
 import ./parse { parse }
+import ./picture { dish_in, picture_in }
+import ./svg { Element, read_svg }
 
 const ramen: [u8] = embed "../examples/ramen.dish"
 
 fn svg_of(dish: Dish, steps: Size = 10_000_000) -> Text { draw(dish, analyze(dish, steps)) }
 
+fn page_of(dish: Dish, steps: Size = 10_000_000) -> Element { read_svg(svg_of(dish, steps)) }
+
+// Each option, group and link has a line of the file to itself.
 fn elements(svg: Str, class: Str) -> List<Str> {
   svg.lines().filter(line => line.starts_with("<g class=") and line[10..].starts_with(class))
 }
@@ -90,4 +95,14 @@ test "the picture agrees with trying every order" (seed: u32) {
   all_groups = List.filled_by(dish.groups.size, at => Cause.group(at))
   expect model.true_verdicts(model.relaxed(dish, red + all_groups)).map(v => v == :impossible)
     == verdicts.map(v => v == :impossible)
+}
+
+test "the picture shows the dish that was written" (seed: u32, is_wordy: Bool) {
+  dish = if is_wordy { model.wordy_dish(seed) } else { model.namesake_dish(seed) }
+  expect dish_in(picture_in(page_of(dish))) == dish
+}
+
+test "the example's picture shows the example" {
+  dish = parse(ramen.utf8_lossy())
+  expect dish_in(picture_in(page_of(dish))) == dish
 }

@@ -1,0 +1,121 @@
+// Reads a diagram as staff do: by its words, its shapes and what its lines touch. Classes only say
+// which part is which, and none of the code that draws is called.
+import ./dish { Dish, Group, Option, Rule }
+import ./svg { Element, Frame, Point }
+
+// Returns the tree and its links, without the panels.
+pub fn picture_in(page: Element) -> Element { page.children.filter(child => child.name == "g")[0] }
+
+pub fn box_of(part: Element) -> Frame { part.one("box").frame() }
+
+pub fn name_of(part: Element) -> Text {
+  part.children.filter(child => child.name == "text").map(line => line.text).join(" ")
+}
+
+pub fn caption_of(part: Element) -> Text {
+  part.all("caption").map(small => small.words()).join("")
+}
+
+pub fn number_of(tag: Element) -> Int { tag.words().to_int() else panic("a rule has a number") }
+
+pub fn links_by_number(picture: Element) -> List<Element> {
+  links = picture.all("rule").sorted_by(number_of)
+  expect links.map(number_of) == List.filled_by(links.size, at => at + 1)
+  links
+}
+
+// Returns the dish that the picture shows.
+pub fn dish_in(picture: Element) -> Dish {
+  root = picture.one("dish")
+  boxes = picture.all("option").map(box_of)
+  groups = picture.all("group").map(group => read_group(group, box_of(root), boxes))
+  var options = List<Option>()
+  for at, option in picture.all("option") {
+    group = groups.find_where(each_group => each_group.options.has(at))
+      else panic("an option has a group")
+    options.push(Option { name: name_of(option), group })
+  }
+
+  rules = links_by_number(picture).map(link => read_link(link, boxes))
+  Dish { name: name_of(root), options, groups, rules }
+}
+
+fn read_group(group: Element, root: Frame, boxes: [Frame]) -> Group {
+  box = box_of(group)
+  branches = group.one("branch").strokes
+  [stem] = branches.filter(line => is_on_top(last_of(line), box)) else panic("a group has a stem")
+  fan = branches.filter(line => is_under(line[0], box))
+  expect fan.size == branches.size - 1
+
+  (least, most) = read_limits(caption_of(group))
+  Group {
+    name: name_of(group),
+    owner: if is_under(stem[0], root) { none } else { box_above(stem[0], boxes) },
+    options: fan.map(line => {
+      boxes.find_where(option => is_on_top(last_of(line), option))
+        else panic("a branch ends at a box")
+    }),
+    least,
+    most,
+  }
+}
+
+fn read_limits(caption: Str) -> (Size, Size?) {
+  match caption.words().list() {
+    ["pick", "any"] => (0, none)
+    ["pick", "at", "least", least] => (count(least), none)
+    ["pick", "up", "to", most] => (0, count(most))
+    ["pick", least, "to", most] => (count(least), count(most))
+    ["pick", exactly] => (count(exactly), count(exactly))
+    else => panic("{caption} gives a group's limits")
+  }
+}
+
+fn count(digits: Str) -> Size { Size(digits.to_int() else panic("{digits} is a number")) }
+
+pub type End = dot | arrowhead | bar
+
+// An arrowhead has one corner at its tip, which has to be nearer than the others to `target`.
+pub fn end_shape(corners: [Point], target: Point) -> End {
+  match corners.map(corner => (corner.x - target.x).hypot(corner.y - target.y)).sorted_by(d => d) {
+    [_, _] => :dot
+    [tip, second, third] if tip < second and second == third => :arrowhead
+    [_, _, _, _] => :bar
+    else => panic("a link ends in a known shape")
+  }
+}
+
+// An arrow starts at the option that needs the other. An exclusion looks the same from both ends,
+// so it's read from where its wire starts.
+fn read_link(link: Element, boxes: [Frame]) -> Rule {
+  [wire] = link.one("wire").strokes else panic("a wire is unbroken")
+  (start, finish) = (box_above(wire[0], boxes), box_above(last_of(wire), boxes))
+  match (end_at(wire[0], link, boxes[start]), end_at(last_of(wire), link, boxes[finish])) {
+    (:dot, :arrowhead) => Rule { subject: start, kind: :needs, target: finish }
+    (:arrowhead, :dot) => Rule { subject: finish, kind: :needs, target: start }
+    (:bar, :bar) => Rule { subject: start, kind: :excludes, target: finish }
+    else => panic("a link is an arrow or has two bars")
+  }
+}
+
+fn end_at(tip: Point, link: Element, box: Frame) -> End {
+  spot = Frame { left: tip.x, right: tip.x, top: box.bottom, bottom: box.bottom + 3.0 }
+  [corners] = link.one("end").strokes.filter(shape => svg.frame_of(shape).touches(spot))
+    else panic("each end of a wire has one shape")
+  end_shape(corners, Point { x: tip.x, y: box.bottom })
+}
+
+fn box_above(point: Point, boxes: [Frame]) -> Size {
+  boxes.find_where(box => is_under(point, box)) else panic("a line leaves from a box")
+}
+
+// A line may stop a little short of a box, where an arrowhead covers it.
+fn is_under(point: Point, box: Frame) -> Bool {
+  box.left < point.x < box.right and box.bottom <= point.y <= box.bottom + 3.0
+}
+
+fn is_on_top(point: Point, box: Frame) -> Bool {
+  box.left < point.x < box.right and point.y == box.top
+}
+
+fn last_of(line: [Point]) -> Point { line[line.size - 1] }
