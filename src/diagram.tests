@@ -2,15 +2,21 @@
 import ./analysis { analyze }
 import ./model
 import ./orders { Cause }
+import ./paint { Hue, is_dashed, lightness_of, painted }
 import ./parse { parse }
-import ./picture { dish_in, picture_in }
+import ./picture {
+  Look, caption_of, dish_in, has_filled_arc, link_hues, links_by_number, look_of, picture_in,
+}
 import ./svg { Element, read_svg }
+import ./verdict { Verdict }
 
 const ramen: [u8] = embed "../examples/ramen.dish"
 
 fn svg_of(dish: Dish, steps: Size = 10_000_000) -> Text { draw(dish, analyze(dish, steps)) }
 
-fn page_of(dish: Dish, steps: Size = 10_000_000) -> Element { read_svg(svg_of(dish, steps)) }
+fn page_of(dish: Dish, steps: Size = 10_000_000) -> Element {
+  painted(read_svg(svg_of(dish, steps)))
+}
 
 // Each option, group and link has a line of the file to itself.
 fn elements(svg: Str, class: Str) -> List<Str> {
@@ -105,4 +111,96 @@ test "the picture shows the dish that was written" (seed: u32, is_wordy: Bool) {
 test "the example's picture shows the example" {
   dish = parse(ramen.utf8_lossy())
   expect dish_in(picture_in(page_of(dish))) == dish
+}
+
+// This is README.md's table of marks.
+table mark_for(verdict: Verdict) -> (Str, Look) {
+  :free        => ("", Look { outline: :plain })
+  :impossible  => ("impossible", Look { outline: :red, is_crossed: true })
+  :unavoidable => ("unavoidable", Look { outline: :amber, fill: :amber })
+  :implied     => ("forced here", Look { outline: :amber })
+  :undecided   => ("undecided", Look { outline: :violet, is_dashed: true })
+}
+
+fn verdicts_in(picture: Element) -> List<Verdict> {
+  picture.all("option").map(option => {
+    Verdict.all.first_where(
+      verdict => mark_for(verdict) == (caption_of(option)[..], look_of(option))
+    ) else panic("an option has a known mark")
+  })
+}
+
+test "the example's rules are painted red and amber, and its exclusions are dashed" {
+  picture = picture_in(page_of(parse(ramen.utf8_lossy())))
+  expect link_hues(picture)
+    == [:plain, :red, :amber, :plain, :amber, :amber, :amber, :red, :red, :plain]
+  expect links_by_number(picture).map(link => is_dashed(link.one("wire")))
+    == [false, true, false, false, false, false, false, false, false, true]
+}
+
+test "each option looks as its verdict says, and each arc as its picks do" (seed: u32) {
+  dish = model.random_dish(seed)
+  picture = picture_in(page_of(dish))
+  expect verdicts_in(picture) == model.true_verdicts(dish)
+
+  groups = picture.all("group")
+  for at, extremes in model.true_extremes(dish) {
+    (:exactly(fewest), :exactly(most)) = extremes else {
+      expect look_of(groups[at].one("picks")).outline == :red
+      continue
+    }
+
+    group = dish.groups[at]
+    is_narrower = fewest > group.least or (most < group.options.size and group.most != Size(most))
+    expect has_filled_arc(groups[at]) == (most > 1)
+    expect groups[at].one("picks").words().starts_with("really ") == is_narrower
+    expect look_of(groups[at].one("picks")).outline
+      == if is_narrower { Hue.amber } else { Hue.plain }
+  }
+}
+
+test "at any limit, a mark or a number is true or is shown as undecided" (seed: u32, steps: u16) {
+  dish = model.random_dish(seed)
+  picture = picture_in(page_of(dish, steps / 8))
+  shown = verdicts_in(picture)
+  for at, verdict in model.true_verdicts(dish) { expect [verdict, :undecided].has(shown[at]) }
+
+  groups = picture.all("group")
+  for at, extremes in model.true_extremes(dish) {
+    tag = groups[at].one("picks")
+    (settled, unsettled): (Text, List<Text>) = match extremes {
+      (:exactly(fewest), :exactly(most)) => {
+        expect has_filled_arc(groups[at]) or most <= 1
+        (
+          if fewest == most { "{most}" } else { "{fewest}–{most}" },
+          ["undecided", "{fewest}–?", "?–{most}"],
+        )
+      }
+      else => ("never offered", ["undecided"])
+    }
+
+    if look_of(tag) == mark_for(:undecided).1 {
+      expect unsettled.has(tag.words())
+    } else {
+      expect tag.words().trim_prefix("really ").trim_prefix("exactly ") == settled
+    }
+  }
+}
+
+test "every line can be seen, and all words stand out from what's behind them" {
+  page = page_of(parse(ramen.utf8_lossy()), steps: each(0, 10_000_000))
+  paper = lightness_of(page.one("paper"), "fill") else panic("the paper is painted")
+  for path in page.all("path") {
+    if path.classes.has("gap") { continue }
+    shade = lightness_of(path, "stroke") else lightness_of(path, "fill")
+    expect shade is some(lightness) and lightness < paper - 0.1
+  }
+
+  rects = page.all("rect")
+  for text in page.all("text") {
+    behind = rects.last_where(rect => rect.frame().holds(text.frame())) else panic("there's paper")
+    expect lightness_of(behind, "fill") is some(ground)
+      and lightness_of(text, "fill") is some(ink)
+      and (ground - ink).abs() > 0.35
+  }
 }

@@ -1,6 +1,7 @@
 // Reads a diagram as staff do: by its words, its shapes and what its lines touch. Classes only say
 // which part is which, and none of the code that draws is called.
 import ./dish { Dish, Group, Option, Rule }
+import ./paint { Hue, hue_of, is_dashed }
 import ./svg { Element, Frame, Point }
 
 // Returns the tree and its links, without the panels.
@@ -119,3 +120,43 @@ fn is_on_top(point: Point, box: Frame) -> Bool {
 }
 
 fn last_of(line: [Point]) -> Point { line[line.size - 1] }
+
+// How an option's box, or a rule's number, stands out. The page has to have been painted.
+pub data Look {
+  outline: Hue,
+  fill: Hue = :plain,
+  is_dashed: Bool = false,
+  is_crossed: Bool = false,
+}
+
+pub fn look_of(part: Element) -> Look {
+  rect = part.one("rect")
+  Look {
+    outline: hue_of(rect, "stroke"),
+    fill: hue_of(rect, "fill"),
+    is_dashed: is_dashed(rect),
+    is_crossed: part.all("path").any(path => crosses_out(path, rect.frame())),
+  }
+}
+
+fn crosses_out(path: Element, box: Frame) -> Bool {
+  [[a, b], [c, d]] = path.strokes else return false
+  hue_of(path, "stroke") == :red
+    and box.holds(path.frame())
+    and svg.frame_of([a, b]) == svg.frame_of([c, d])
+    and svg.frame_of([a, b]).holds(svg.frame_of([box.center()]))
+    and (b.x - a.x) * (b.y - a.y) * (d.x - c.x) * (d.y - c.y) < 0.0
+}
+
+// Returns the color of each link, in the order of their numbers. All of a link's parts have it.
+pub fn link_hues(picture: Element) -> List<Hue> {
+  links_by_number(picture).map(link => {
+    hue = hue_of(link.one("wire"), "stroke")
+    expect hue_of(link.one("end"), "fill") == hue and look_of(link).outline == hue
+    hue
+  })
+}
+
+pub fn has_filled_arc(part: Element) -> Bool {
+  part.all("path").any(path => paint.color_of(path, "fill") is not none)
+}
