@@ -1,5 +1,6 @@
 // These tests read the diagram back from its SVG.
-import ./analysis { analyze }
+import ./analysis { Finding, analyze }
+import ./explain { Explanation }
 import ./model
 import ./orders { Cause }
 import ./paint { Hue, is_dashed, lightness_of, painted }
@@ -203,4 +204,69 @@ test "every line can be seen, and all words stand out from what's behind them" {
       and lightness_of(text, "fill") is some(ink)
       and (ground - ink).abs() > 0.35
   }
+}
+
+// Whether the verdict's problem is there when the dish has only these of its rules.
+fn causes_mark(rules: [Size], verdict: Verdict, dish: Dish, option: Size) -> Bool {
+  orders = model.valid_orders(Dish { ..dish, rules: rules.map(at => dish.rules[at]) })
+  if model.valid_orders(dish).is_empty() { return orders.is_empty() }
+  orders.all(order => model.bears_out(order, verdict, dish, option))
+}
+
+fn rules_in(hues: [Hue], wanted: [Hue]) -> List<Size> {
+  List.filled_by(hues.size, at => Size(at)).filter(at => wanted.has(hues[at]))
+}
+
+test "red rules cause the crosses, amber ones help to force, and no others do" (seed: u32) {
+  dish = model.random_dish(seed, max_options: 7)
+  hues = link_hues(picture_in(page_of(dish)))
+  expect not hues.has(:violet)
+  for option, verdict in model.true_verdicts(dish) {
+    if verdict == :free { continue }
+    (guilty, others): (List<Hue>, List<Hue>) = if verdict == :impossible {
+      ([:red], [:amber, :plain])
+    } else {
+      ([:red, :amber], [:plain])
+    }
+
+    expect causes_mark(rules_in(hues, guilty), verdict, dish, option)
+    expect causes_mark(rules_in(hues, others), verdict, dish, option)
+      == causes_mark([], verdict, dish, option)
+  }
+}
+
+test "each red or amber rule makes the difference to a mark of its own color" (seed: u32) {
+  dish = model.random_dish(seed, max_options: 7)
+  hues = link_hues(picture_in(page_of(dish)))
+  verdicts = model.true_verdicts(dish)
+  suspects = rules_in(hues, [:red, :amber])
+  for rule in suspects {
+    marked = List
+      .filled_by(verdicts.size, at => Size(at))
+      .filter(option => mark_for(verdicts[option]).1.outline == hues[rule])
+    expect subsets(suspects.filter(other => other != rule)).any(others => marked.any(option => {
+      causes_mark(others + [rule], verdicts[option], dish, option)
+        and not causes_mark(others, verdicts[option], dish, option)
+    }))
+  }
+}
+
+fn subsets(items: [Size]) -> List<List<Size>> {
+  var sets: List<List<Size>> = [[]]
+  for item in items { sets.append(sets.map(set => set + [item])) }
+  sets
+}
+
+test "a rule that may be spare is violet, unless another option's reason needs it" {
+  dish = parse("Dish: D\nG: pick any\n a\n b\na needs b\na excludes b\nb needs a")
+  var analysis = analyze(dish, 10_000_000)
+  why = Explanation {
+    reasons: [[:rule(0), :rule(1), :rule(2)]],
+    is_complete: false,
+    has_spare_rules: true,
+  }
+
+  analysis.findings[0] = Finding { verdict: :impossible, why }
+  picture = picture_in(painted(read_svg(draw(dish, analysis))))
+  expect link_hues(picture) == [:violet, :red, :red]
 }

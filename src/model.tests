@@ -83,6 +83,16 @@ pub fn true_verdicts(dish: Dish) -> List<Verdict> {
   })
 }
 
+// Whether the order is as the option's verdict says that every valid one is.
+pub fn bears_out(order: Set<Int>, verdict: Verdict, dish: Dish, option: Size) -> Bool {
+  match verdict {
+    :impossible => not order.has(option)
+    :unavoidable => order.has(option)
+    :implied => order.has(option) == offers(order, dish.groups[dish.options[option].group])
+    :free | :undecided => false
+  }
+}
+
 // Returns the fewest and the most picks of each group.
 pub fn true_extremes(dish: Dish) -> List<(Extreme, Extreme)> {
   orders = valid_orders(dish)
