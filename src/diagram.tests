@@ -6,7 +6,7 @@ import ./orders { Cause }
 import ./paint { Hue, is_dashed, lightness_of, painted }
 import ./parse { parse }
 import ./picture {
-  Look, caption_of, dish_in, has_filled_arc, link_hues, links_by_number, look_of, picture_in,
+  dish_in, has_filled_arc, link_hues, links_by_number, look_of, mark_for, picture_in, verdicts_in,
 }
 import ./svg { Element, read_svg }
 import ./verdict { Verdict }
@@ -112,23 +112,6 @@ test "the picture shows the dish that was written" (seed: u32, is_wordy: Bool) {
 test "the example's picture shows the example" {
   dish = parse(ramen.utf8_lossy())
   expect dish_in(picture_in(page_of(dish))) == dish
-}
-
-// This is README.md's table of marks.
-table mark_for(verdict: Verdict) -> (Str, Look) {
-  :free        => ("", Look { outline: :plain })
-  :impossible  => ("impossible", Look { outline: :red, is_crossed: true })
-  :unavoidable => ("unavoidable", Look { outline: :amber, fill: :amber })
-  :implied     => ("forced here", Look { outline: :amber })
-  :undecided   => ("undecided", Look { outline: :violet, is_dashed: true })
-}
-
-fn verdicts_in(picture: Element) -> List<Verdict> {
-  picture.all("option").map(option => {
-    Verdict.all.first_where(
-      verdict => mark_for(verdict) == (caption_of(option)[..], look_of(option))
-    ) else panic("an option has a known mark")
-  })
 }
 
 test "the example's rules are painted red and amber, and its exclusions are dashed" {

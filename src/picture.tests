@@ -3,9 +3,15 @@
 import ./dish { Dish, Group, Option, Rule }
 import ./paint { Hue, hue_of, is_dashed }
 import ./svg { Element, Frame, Point }
+import ./verdict { Verdict }
 
 // Returns the tree and its links, without the panels.
 pub fn picture_in(page: Element) -> Element { page.children.filter(child => child.name == "g")[0] }
+
+// Returns the panels, from left to right. Each one's first part is its title.
+pub fn panels_in(page: Element) -> List<Element> {
+  page.children.filter(child => child.name == "g")[1].children
+}
 
 pub fn box_of(part: Element) -> Frame { part.one("box").frame() }
 
@@ -137,6 +143,23 @@ pub fn look_of(part: Element) -> Look {
     is_dashed: is_dashed(rect),
     is_crossed: part.all("path").any(path => crosses_out(path, rect.frame())),
   }
+}
+
+// This is README.md's table of marks.
+pub table mark_for(verdict: Verdict) -> (Str, Look) {
+  :free        => ("", Look { outline: :plain })
+  :impossible  => ("impossible", Look { outline: :red, is_crossed: true })
+  :unavoidable => ("unavoidable", Look { outline: :amber, fill: :amber })
+  :implied     => ("forced here", Look { outline: :amber })
+  :undecided   => ("undecided", Look { outline: :violet, is_dashed: true })
+}
+
+pub fn verdicts_in(picture: Element) -> List<Verdict> {
+  picture.all("option").map(option => {
+    Verdict.all.first_where(
+      verdict => mark_for(verdict) == (caption_of(option)[..], look_of(option))
+    ) else panic("an option has a known mark")
+  })
 }
 
 fn crosses_out(path: Element, box: Frame) -> Bool {

@@ -1,0 +1,132 @@
+// These tests read the panels back from a whole diagram, and compare them with its picture.
+import ./analysis { analyze }
+import ./diagram
+import ./model
+import ./outline
+import ./paint { is_dashed, painted }
+import ./parse { parse }
+import ./picture { Look, has_filled_arc, links_by_number, look_of, picture_in }
+import ./report { report }
+import ./svg { Element, Point, read_svg }
+
+const ramen: [u8] = embed "../examples/ramen.dish"
+
+type Row { icon: Element, words: Text }
+
+fn page_of(dish: Dish, steps: Size = 10_000_000) -> Element {
+  painted(read_svg(diagram.draw(dish, analyze(dish, steps))))
+}
+
+// A panel with no title goes on from the one before it.
+fn rows_under(page: Element, title: Str) -> List<Row> {
+  var rows = List<Row>(), current = ""
+  for panel in picture.panels_in(page) {
+    if not panel.children[0].text.is_empty() { current = panel.children[0].text }
+    if current == title { rows.append(rows_of(panel)) }
+  }
+
+  rows
+}
+
+fn rows_of(panel: Element) -> List<Row> {
+  var rows = List<Row>()
+  for part in panel.children[1..] {
+    if part.name == "g" {
+      rows.push(Row { icon: part, words: "" })
+      continue
+    }
+
+    edit row = rows[rows.size - 1]
+    if row.words.is_empty() {
+      // An icon is level with the first line of its words.
+      expect row.icon
+        .all("rect")
+        .all(rect => rect.frame().top < part.frame().top < rect.frame().bottom)
+      row.words = part.text
+    } else {
+      row.words += " {part.text}"
+    }
+  }
+
+  rows
+}
+
+fn label_of(dish: Dish, option: Size) -> Text {
+  if not outline.has_namesake(dish, option) { return dish.options[option].name }
+  outline.path_to(dish, option).join(" > ")
+}
+
+fn expect_rules_listed(dish: Dish, page: Element) {
+  links = links_by_number(picture_in(page))
+  rows = rows_under(page, "Rules")
+  expect rows.size == dish.rules.size
+  for at, rule in dish.rules {
+    word = if rule.kind == :needs { "needs" } else { "excludes" }
+    expect rows[at].words == "{label_of(dish, rule.subject)} {word} {label_of(dish, rule.target)}"
+    expect rows[at].icon.words() == links[at].words()
+      and look_of(rows[at].icon) == look_of(links[at])
+  }
+}
+
+test "each rule is listed in words, with its link's number and highlight" (seed: u32) {
+  dish = model.namesake_dish(seed)
+  expect_rules_listed(dish, page_of(dish))
+}
+
+test "a long list of rules keeps its numbers from one column to the next" {
+  var text = "Dish: D\nG: pick any\n"
+  for n in 0..30 { text += " o{n}\no{n} needs o{(n + 1) % 30}\n" }
+  dish = parse(text + " x\nx needs o0\nx excludes o1")
+  page = page_of(dish)
+  expect picture.panels_in(page).size == 5
+  expect_rules_listed(dish, page)
+}
+
+test "the findings are all shown, each beside its own mark" (seed: u32, is_hurried: Bool) {
+  dish = model.wordy_dish(seed)
+  steps: Size = if is_hurried { 20_000 } else { 10_000_000 }
+  var expected = List<(Look?, Text)>()
+  for entry in report(dish, Names.new(dish), analyze(dish, steps)) {
+    expected.push((picture.mark_for(entry.verdict).1, entry.heading))
+    for detail in entry.details { expected.push((none, detail)) }
+  }
+
+  shown: List<(Look?, Text)> = rows_under(page_of(dish, steps), "Findings")
+    .map(row => (if row.icon.children.is_empty() { none } else { look_of(row.icon) }, row.words))
+  expect shown == expected
+}
+
+fn icon_for(key: [Row], meaning: Str) -> Element {
+  key.first_where(row => row.words == meaning)?.icon else panic("the key says {meaning}")
+}
+
+test "each icon in the key looks like what it stands for" {
+  page = page_of(parse(ramen.utf8_lossy()))
+  key = rows_under(page, "Key")
+  for (meaning, look) in [
+    ("In no valid order", picture.mark_for(:impossible).1),
+    ("In every valid order", picture.mark_for(:unavoidable).1),
+    ("Forced once the option above is picked", picture.mark_for(:implied).1),
+    ("Undecided at the search limit", picture.mark_for(:undecided).1),
+    ("Rule that makes an option impossible", Look { outline: :red, fill: :red }),
+    ("Rule that forces an option", Look { outline: :amber, fill: :amber }),
+    ("Rule that may be to blame (undecided)", Look { outline: :violet, is_dashed: true }),
+    ("Real picks, narrower than written", Look { outline: :amber }),
+  ] {
+    expect look_of(icon_for(key, meaning)) == look
+  }
+
+  expect not has_filled_arc(icon_for(key, "Group that allows one pick at most"))
+  expect has_filled_arc(icon_for(key, "Group that may allow several"))
+
+  needs = icon_for(key, "Needs the option that it points to")
+  excludes = icon_for(key, "Can't be ordered together")
+  expect not is_dashed(needs.one("wire")) and ends_of(needs) == [:arrowhead]
+  expect is_dashed(excludes.one("wire")) and ends_of(excludes) == [:bar, :bar]
+}
+
+fn ends_of(icon: Element) -> List<picture.End> {
+  wire = icon.one("wire").frame()
+  beyond = Point { x: wire.right + 20.0, y: wire.top }
+  icon.one("end").strokes.map(corners => picture.end_shape(corners, beyond))
+}
