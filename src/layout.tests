@@ -1,0 +1,140 @@
+// These tests check that nothing on the finished page hides anything else.
+import ./analysis { analyze }
+import ./diagram
+import ./dish { Dish, Rule }
+import ./lettering { Font }
+import ./model
+import ./parse { parse }
+import ./picture { box_of, panels_in, picture_in }
+import ./svg { Element, Frame, Point, frame_of, read_svg }
+
+const ramen: [u8] = embed "../examples/ramen.dish"
+
+// The width is the program's own estimate, since the viewer chooses the font.
+fn extent_of(shape: Element) -> Frame {
+  frame = shape.frame()
+  if shape.name != "text" { return frame }
+  size = shape.number("font-size")
+  font = Font {
+    size: size.to_int_clamped(0, 99),
+    is_bold: shape.attribute("font-weight") == "bold",
+  }
+
+  width = F64(font.width(shape.text))
+  left = frame.left - if shape.attribute("text-anchor") == "middle" { width / 2.0 } else { 0.0 }
+  Frame { left, right: left + width, top: frame.top - 0.8 * size, bottom: frame.top + 0.2 * size }
+}
+
+fn extent_of_all(part: Element) -> Frame {
+  frames = (part.all("rect") + part.all("path") + part.all("text")).map(extent_of)
+  frame_of(frames.flat_map(frame => [
+    Point { x: frame.left, y: frame.top },
+    Point { x: frame.right, y: frame.bottom },
+  ]))
+}
+
+fn expect_apart(frames: [Frame]) {
+  for at, frame in frames {
+    expect frames[..at].first_where(other => other.touches(frame)) is none
+  }
+}
+
+// Returns a frame around each straight piece of the line.
+fn pieces_of(line: Element) -> List<Frame> {
+  line.strokes.flat_map(
+    stroke => List.filled_by(stroke.size - 1, at => frame_of(stroke[at..at + 2]))
+  )
+}
+
+// A line may end on a box's edge, but can't go inside.
+fn enters(piece: Frame, box: Frame) -> Bool {
+  piece.left < box.right
+    and box.left < piece.right
+    and piece.top < box.bottom
+    and box.top < piece.bottom
+}
+
+// Lines may cross, but two that run along each other look like one.
+fn runs_along(a: Frame, b: Frame) -> Bool {
+  a.touches(b)
+    and ((a.left == a.right and b.left == b.right) or (a.top == a.bottom and b.top == b.bottom))
+}
+
+fn expect_clear_page(dish: Dish, steps: Size) {
+  page = read_svg(diagram.draw(dish, analyze(dish, steps)))
+  paper = Frame { left: 0.0, top: 0.0, right: page.number("width"), bottom: page.number("height") }
+  expect page.one("paper").frame() == paper
+  expect page.attribute("viewbox") == "0 0 {paper.right} {paper.bottom}"
+
+  picture = picture_in(page)
+  divider = page.one("divider").frame()
+  tree = extent_of_all(picture)
+  panels = panels_in(page).filter(panel => panel.children.size > 0).map(extent_of_all)
+  expect paper.holds(tree) and tree.bottom < divider.top
+  expect panels.all(panel => paper.holds(panel) and panel.top > divider.bottom)
+  expect_apart(panels)
+  for panel in panels_in(page) {
+    words = panel.children.filter(part => part.name == "text").map(extent_of)
+    expect_apart(words + panel.all("rect").map(extent_of))
+  }
+
+  expect_clear_picture(picture)
+}
+
+fn expect_clear_picture(picture: Element) {
+  boxes = picture.all("box").map(extent_of)
+  expect_apart(picture.all("rect").map(extent_of))
+  expect_apart(picture.all("text").map(extent_of))
+  for kind in ["dish", "option", "picks", "rule"] {
+    for part in picture.all(kind) {
+      expect part.all("text").all(text => part.one("rect").frame().holds(extent_of(text)))
+    }
+  }
+
+  for group in picture.all("group") {
+    words = group.children.filter(part => part.name == "text") + group.one("caption").all("text")
+    expect words.all(text => box_of(group).holds(extent_of(text)))
+  }
+
+  branches = picture.all("branch").flat_map(pieces_of)
+  expect branches.all(piece => not boxes.any(box => enters(piece, box)))
+
+  var obstacles = boxes + picture.all("picks").map(extent_of_all)
+  links = picture.all("rule")
+  numbers = links.map(link => link.one("rect").frame())
+  var earlier = List<Frame>()
+  for at, link in links {
+    pieces = pieces_of(link.one("wire"))
+    for piece in pieces {
+      expect not obstacles.any(box => enters(piece, box))
+      expect not branches.any(branch => branch.touches(piece))
+      expect not earlier.any(other => runs_along(piece, other))
+      expect not numbers[..at].any(number => number.touches(piece))
+      expect not numbers[at + 1..].any(number => number.touches(piece))
+    }
+
+    // The number sits on its own link, and so does the gap that it leaves in those that it crosses.
+    expect pieces.any(piece => piece.holds(frame_of([numbers[at].center()])))
+    expect pieces.has(link.one("gap").frame())
+    earlier.append(pieces)
+  }
+}
+
+test "nothing in the example hides anything else" {
+  expect_clear_page(parse(ramen.utf8_lossy()), steps: each(0, 10_000_000))
+}
+
+test "nothing on a page hides anything else" (seed: u32) {
+  expect_clear_page(model.wordy_dish(seed), steps: 10_000_000)
+}
+
+test "nothing is hidden when there are over a hundred rules" {
+  var dish = model.wordy_dish(u32(each(0..4)))
+  for n in 0..120 {
+    subject = n % dish.options.size
+    target = (subject + 1 + n / 7 % (dish.options.size - 1)) % dish.options.size
+    dish.rules.push(Rule { subject: Size(subject), kind: :needs, target: Size(target) })
+  }
+
+  expect_clear_page(dish, steps: 0)
+}
