@@ -138,3 +138,14 @@ test "nothing is hidden when there are over a hundred rules" {
 
   expect_clear_page(dish, steps: 0)
 }
+
+test "a number with four digits doesn't cover the links beside it" {
+  var text = "Dish: D\nTop: pick any\n x\n y\n" + "x needs y\n".repeat(1000)
+  for depth in 0..5 {
+    indent = "  ".repeat(depth)
+    text += "{indent}G{depth}: pick 1\n{indent} o{depth}\n"
+  }
+
+  // These links cross as closely as any can.
+  expect_clear_page(parse(text + "o0 needs o2\no1 needs o3"), steps: 0)
+}

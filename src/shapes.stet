@@ -41,9 +41,11 @@ pub fn wording(node: Node, font: Font, caption: Str = "") -> Html {
   drawn
 }
 
+pub fn tag_width(text: Str) -> Int { max(tag_font.width(text) + 10, tag_height).round_up(2) }
+
 // Draws a short text in a rounded outline, centered on (x, y).
 pub fn tag(text: Str, x: Int, y: Int) -> Html {
-  width = max(tag_font.width(text) + 10, tag_height).round_up(2)
+  width = tag_width(text)
   """
     <rect x="{x - width / 2}" y="{y - tag_height / 2}" width="{width}" height="{tag_height}" rx="{tag_height / 2}"/>{label(text, tag_font, x, y)}
     """

@@ -4,6 +4,7 @@
 // from sockets on its bottom edge, and drop through a part of that column that's kept clear.
 import ./dish { Dish }
 import ./lettering { Font }
+import ./shapes { tag_width }
 
 pub const dish_font = Font { size: 18, is_bold: true }
 pub const group_font = Font { size: 13, is_bold: true }
@@ -11,7 +12,7 @@ pub const option_font = Font { size: 13 }
 pub const caption_font = Font { size: 11 }
 
 pub const socket_pitch = 14
-const socket_margin = 17    // This leaves room for a number on the shortest link.
+const min_socket_margin = 17
 pub const stem_height = 28  // from a box down to its groups
 const fan_height = 84       // from a group down to its options
 const option_gap = 8
@@ -32,16 +33,19 @@ pub data OptionNode {
 
 pub data Tree { width: Int, height: Int, root: Node, groups: List<Node>, options: List<OptionNode> }
 
-// The room that an option needs. `inner` is the part for its groups.
-type Column { sockets: Int = 0, inner: Int = 0, width: Int = 0, next_group_x: Int = 0 }
+// The room that an option needs. `inner` is the part for its groups, and `margin` is kept clear on
+// each side of its sockets.
+type Column { margin: Int, sockets: Int = 0, inner: Int = 0, width: Int = 0, next_group_x: Int = 0 }
 
 // The width that's kept clear to the left of an option's groups.
 fn Column.corridor(self) -> Int {
-  if @sockets == 0 { 0 } else { (@sockets - 1) * socket_pitch + 2 * socket_margin }
+  if @sockets == 0 { 0 } else { (@sockets - 1) * socket_pitch + 2 * @margin }
 }
 
 pub fn lay_out(dish: Dish) -> Tree {
-  var columns = List.filled(dish.options.size, Column {})
+  // This leaves room for the widest number between the links of any two options.
+  margin = max(min_socket_margin, tag_width("{dish.rules.size}") / 2 + 1)
+  var columns = List.filled(dish.options.size, Column { margin })
   for rule in dish.rules {
     columns[rule.subject].sockets += 1
     columns[rule.target].sockets += 1
@@ -127,7 +131,7 @@ fn OptionNode.place_in(edit self, edit column: Column, left: Int) {
   column.next_group_x = left + corridor + (column.width - corridor - column.inner) / 2
   if corridor > 0 and column.inner > 0 {
     @node.x = left
-    @first_socket = left + socket_margin
+    @first_socket = left + column.margin
     @stem = left + (corridor + @node.width) / 2
   } else {
     @node.x = left + (column.width - @node.width) / 2
