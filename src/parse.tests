@@ -182,6 +182,11 @@ test "a mistake in a rule is reported with its line" {
   expect mistake_in("{sizes}\n{rule}") == (10, problem)
 }
 
+test "the first mistake is reported, but one in the outline comes before any in a rule" {
+  expect mistake_in("Dish: D\nG: pick 1\n a\na needs b\na needs c") == (4, :unknown_option("b"))
+  expect mistake_in("Dish: D\nG: pick 1\n a\na needs b\nEgg\nTofu") == (5, :expected_group)
+}
+
 test "damaged input is read or refused, and never panics" (position: u16, new_byte: u8?) {
   var input = copy "{sizes}\nSmall needs Gyoza > Large".bytes
   index = Int(position) % input.size

@@ -51,3 +51,87 @@ test "further reasons are given, and so is a warning if there may be more" {
   expect sentences[1] == "Also because b needs a (rule 2)."
   expect sentences[2].starts_with("The search limit was reached")
 }
+
+// Returns each n for which the sentence has the word "{prefix}{n}", as random dishes' names are.
+fn numbers_in(sentence: Str, prefix: Str) -> List<Size> {
+  sentence.words()
+    .filter_map(word => Size.of(try (try word.trim_chars(marks).strip_prefix(prefix)).to_int()))
+}
+
+const marks = ascii_set(",.()")
+
+// Returns the rules and limits that a sentence about a random dish gives, which it has to quote
+// rightly.
+fn causes_in(sentence: Str, dish: Dish) -> List<Cause> {
+  groups = numbers_in(sentence, "g")
+  is_short = sentence.contains("ecause of ")
+  rules = if is_short {
+    numbers_in(sentence, "")
+  } else {
+    numbers_in(sentence.replace("(rule ", "#"), "#")
+  }
+
+  if not is_short {
+    for at in groups {
+      expect sentence.contains("g{at} says “{dish.groups[at].limits_text()}”")
+    }
+
+    for number in rules {
+      Rule { subject, kind, target } = dish.rules[number - 1]
+      expect sentence.contains("o{subject} {kind} o{target} (rule {number})")
+    }
+  }
+
+  rules.map(number => Cause.rule(Size(number - 1))) + groups.map(at => Cause.group(at))
+}
+
+// Returns the options that a heading is about, and what it says of them.
+fn read_heading(heading: Str, dish: Dish) -> (List<Size>, Verdict) {
+  if heading == "This dish can never be ordered" {
+    expect model.valid_orders(dish).is_empty()
+    return (List.filled_by(dish.options.size, at => Size(at)), :impossible)
+  }
+
+  if heading.cut_text(" can't be left out once ") is (subjects, some(condition)) {
+    options = numbers_in(subjects, "o")
+    expect options.all(option => dish.parent(option) == numbers_in(condition, "o")[0])
+    return (options, :implied)
+  }
+
+  if heading.ends_with(" can never be ordered") { return (numbers_in(heading, "o"), :impossible) }
+  if heading.ends_with(" in every order") { return (numbers_in(heading, "o"), :unavoidable) }
+  expect heading == "Every option can be ordered, and none is forced"
+  ([], :free)
+}
+
+test "the findings name each marked option once, and all that they say is true" (seed: u32) {
+  dish = model.random_dish(seed)
+  var said = List.filled(dish.options.size, Verdict.free)
+  entries = report(dish, Names.new(dish), analyze(dish, 10_000_000))
+  for entry in entries {
+    (options, verdict) = read_heading(entry.heading, dish)
+    expect entry.verdict == verdict
+    expect if verdict == :free { entries.size == 1 } else { entry.details.size > 0 }
+    for option in options { expect replace(edit said[option], verdict) == :free }
+    for sentence in entry.details {
+      orders = model.valid_orders(model.relaxed(dish, causes_in(sentence, dish)))
+      expect options.all(
+        option => orders.all(order => model.bears_out(order, verdict, dish, option))
+      )
+    }
+  }
+
+  expect said == model.true_verdicts(dish)
+}
+
+test "the findings count all that's undecided" (seed: u32, steps: u16) {
+  dish = model.random_dish(seed)
+  analysis = analyze(dish, steps / 8)
+  options = analysis.findings.count(finding => finding.verdict == :undecided)
+  groups = analysis.spans.count(span => [span.fewest, span.most].has(:undecided))
+  headings = report(dish, Names.new(dish), analysis).map(entry => entry.heading)
+  counted = headings.filter(heading => heading.starts_with("Undecided: "))
+  expect counted.flat_map(heading => numbers_in(heading, ""))
+    == [options, groups].filter(n => n > 0)
+  expect counted.is_empty() or not headings.any(heading => heading.starts_with("Every option"))
+}
