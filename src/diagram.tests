@@ -111,7 +111,8 @@ test "the picture shows the dish that was written" (seed: u32, is_wordy: Bool) {
 
 test "the example's picture shows the example" {
   dish = parse(ramen.utf8_lossy())
-  expect dish_in(picture_in(page_of(dish))) == dish
+  page = page_of(dish)
+  expect dish_in(picture_in(page)) == dish and page.one("title").text == "House Ramen"
 }
 
 test "the example's rules are painted red and amber, and its exclusions are dashed" {
@@ -175,7 +176,12 @@ test "every line can be seen, and all words stand out from what's behind them" {
   page = page_of(parse(ramen.utf8_lossy()), steps: each(0, 10_000_000))
   paper = lightness_of(page.one("paper"), "fill") else panic("the paper is painted")
   for path in page.all("path") {
-    if path.classes.has("gap") { continue }
+    if path.attributes.has("stroke-width") { expect path.number("stroke-width") >= 1.0 }
+    if path.classes.has("gap") {
+      expect lightness_of(path, "stroke") == paper
+      continue
+    }
+
     shade = lightness_of(path, "stroke") else lightness_of(path, "fill")
     expect shade is some(lightness) and lightness < paper - 0.1
   }

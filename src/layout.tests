@@ -94,6 +94,7 @@ fn expect_clear_picture(picture: Element) {
   for group in picture.all("group") {
     words = group.children.filter(part => part.name == "text") + group.one("caption").all("text")
     expect words.all(text => box_of(group).holds(extent_of(text)))
+    expect_arc_across_fan(group)
   }
 
   branches = picture.all("branch").flat_map(pieces_of)
@@ -102,7 +103,7 @@ fn expect_clear_picture(picture: Element) {
   var obstacles = boxes + picture.all("picks").map(extent_of_all)
   links = picture.all("rule")
   numbers = links.map(link => link.one("rect").frame())
-  var earlier = List<Frame>()
+  var earlier = List<Frame>(), gaps = List<Frame>()
   for at, link in links {
     pieces = pieces_of(link.one("wire"))
     for piece in pieces {
@@ -115,10 +116,35 @@ fn expect_clear_picture(picture: Element) {
 
     // The number sits on its own link, and so does the gap that it leaves in those that it crosses.
     expect pieces.any(piece => piece.holds(frame_of([numbers[at].center()])))
-    expect pieces.has(link.one("gap").frame())
+    gap = link.one("gap").frame()
+    expect pieces.has(gap)
+
+    // A link that it crosses is painted first, or there'd be no gap, and the two would seem to
+    // join.
+    expect not pieces.any(piece => gaps.any(other => other.touches(piece)))
+    gaps.push(gap)
     earlier.append(pieces)
   }
 }
+
+// The arc hangs from the group's box and crosses all of its branches, with its tag just below.
+fn expect_arc_across_fan(group: Element) {
+  box = box_of(group)
+  hub = Point { x: box.center().x, y: box.bottom }
+  [[left, right]] = group.one("arc").strokes else panic("an arc has two ends")
+  expect [left, right].all(end => (end.x - hub.x).hypot(end.y - hub.y) < 40.0)
+  for branch in group.one("branch").strokes {
+    if branch[0] != hub { continue }
+    expect angle(hub, left) - 0.01 < angle(hub, branch[1]) < angle(hub, right) + 0.01
+    expect group.one("picks").one("rect").frame().bottom < branch[1].y
+  }
+
+  tag = group.one("picks").one("rect").frame()
+  expect tag.center().x == hub.x and tag.top > max(left.y, right.y)
+}
+
+// The angle is from straight down.
+fn angle(from: Point, to: Point) -> F64 { (to.x - from.x).atan2(to.y - from.y) }
 
 test "nothing in the example hides anything else" {
   expect_clear_page(parse(ramen.utf8_lossy()), steps: each(0, 10_000_000))

@@ -1,6 +1,7 @@
 // These tests run the real main on a simulated machine.
 import server/scenarios { CommandResult, check_all_or_nothing, read_file, run_command, write_file }
 
+const ramen: [u8] = embed "../examples/ramen.dish"
 const soup = "Dish: Soup\nBroth: pick 1\n Miso\n Shio\n"
 
 fn with_tool(scene: fn()) {
@@ -34,6 +35,17 @@ test "the search limit can be set" with scenarios {
   with_tool(() => {
     expect run_command("soup.dish --limit 0").stdout.contains(">undecided<")
     expect run_command("soup.dish --limit -1").exit_code == 2
+  })
+}
+
+test "the command draws the dish that it's given, with just the steps that it's given"
+    with scenarios {
+  with_tool(() => {
+    dish = parse(ramen.utf8_lossy())
+    for steps in [Size(10_000), 15_000, 20_000] {
+      expect run_command("--limit {steps}", input: ramen.utf8_lossy()).stdout
+        == diagram.draw(dish, analyze(dish, steps))
+    }
   })
 }
 

@@ -148,7 +148,10 @@ fn trace_path(path: Str) -> List<List<Point>> {
   while not rest.is_empty() {
     end = 1 + (rest.bytes[1..].find_where(byte => byte.is_letter()) else rest.size - 1)
     at = match (rest[..1], rest[1..end].replace("-", " -").words().map(number)) {
-      ("M" | "L", [x, y]) | ("A", [_, _, _, _, _, x, y]) => Point { x, y }
+      ("M" | "L", [x, y]) => Point { x, y }
+      // Only a short counterclockwise arc is read, so one that runs left to right bulges down.
+      ("A", [_, _, _, is_long, is_clockwise, x, y])
+        if is_long == 0.0 and is_clockwise == 0.0 => Point { x, y }
       ("l", [x, y]) | ("q", [_, _, x, y]) | ("a", [_, _, _, _, _, x, y]) => Point {
         x: at.x + x,
         y: at.y + y,
