@@ -131,7 +131,6 @@ fn explain_verdicts(edit searcher: Searcher, dish: Dish, verdicts: [Verdict]) ->
     }
 
     why = searcher.with_share(jobs_left, share => explain(edit share, dish, question))
-    prove every reason in why.reasons { is_enough(reason, verdict, dish, option) }
     prove every index, reason in why.reasons {
       if why.is_firm(index) { has_no_spare_rule(reason, verdict, dish, option) }
     }

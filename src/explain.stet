@@ -59,18 +59,13 @@ pub fn explain(edit searcher: Searcher, dish: Dish, question: [Limit]) -> Explan
   var suspects = List.filled_by(dish.rules.size, at => Cause.rule(at))
   var explanation = Explanation { reasons: [], is_complete: true }
   loop {
+    // The rules that no reason has yet are still enough to make another.
     invariant rules_out(suspects + all_groups, dish, question)
     invariant every cause in suspects + all_groups { is_part_of(cause, dish) }
-    invariant every reason in explanation.reasons {
-      every cause in reason { is_part_of(cause, dish) }
-    }
-
-    invariant every reason in explanation.reasons { needs_every_rule(reason, dish, question) }
 
     // Rules are cleared first, so that none is blamed for what the groups' limits do alone.
     (rules, has_least_rules) = shrink(edit searcher, dish, question, suspects, all_groups)
     (groups, has_least_groups) = shrink(edit searcher, dish, question, all_groups, rules)
-    prove every cause in rules + groups { is_part_of(cause, dish) }
     prove if has_least_rules { needs_every_rule(rules + groups, dish, question) }
     explanation.reasons.push(rules + groups)
     explanation.is_complete = has_least_rules and has_least_groups

@@ -70,13 +70,10 @@ pub fn blame_rules(rule_count: Size, analysis: Analysis) -> List<Blame> {
 
   var blames = List.filled(rule_count, Blame.innocent)
   for option, finding in analysis.findings {
-    invariant is_called_for(blames, analysis.findings)
     invariant every done in analysis.findings[..option] { shows(blames, done) }
 
     why = finding.why else continue
     for index, reason in why.reasons {
-      invariant is_called_for(blames, analysis.findings)
-      invariant every done in analysis.findings[..option] { shows(blames, done) }
       invariant every i in 0..index {
         covers(blames, why.reasons[i], due(finding.verdict, why.is_firm(i)))
       }
@@ -137,16 +134,10 @@ pub proof fn highlighted_rules_are_enough(
     bears_out(order, finding.verdict, dish, option)
   }
 
-  if finding.why is some(why) {
-    prove is_enough(why.reasons[0], finding.verdict, dish, option)
-    prove covers(blames, why.reasons[0], due(finding.verdict, why.is_firm(0)))
-    prove if obeys_highlighted(order, dish, blames, :suspected) {
-      is_valid_under(order, dish, why.reasons[0])
-    }
-
-    prove if why.is_firm(0) and obeys_highlighted(order, dish, blames, color) {
-      is_valid_under(order, dish, why.reasons[0])
-    }
+  // The first reason is enough by itself, and all of its rules are highlighted.
+  prove if finding.why is some(why) {
+    is_enough(why.reasons[0], finding.verdict, dish, option)
+      and covers(blames, why.reasons[0], due(finding.verdict, why.is_firm(0)))
   }
 }
 

@@ -106,18 +106,12 @@ pub fn parse(text: Str) -> Dish {
     outline.add(line, content) catch Problem(problem) { fail Mistake { line, problem } }
   }
 
-  while not outline.levels.is_empty() {
-    invariant outline.is_sound()
-
-    outline.close_level()
-  }
+  while not outline.levels.is_empty() { outline.close_level() }
 
   // Rules are read last, since one may name an option that's further down.
   var dish = take outline.dish
   names = Names.new(dish)
   for (line, content) in lines[1..] {
-    invariant is_consistent(dish) and dish.options.size == names.option_count()
-
     if not is_rule(content) { continue }
     dish.rules.push(parse_rule(content, names) catch problem { fail Mistake { line, problem } })
   }
