@@ -47,7 +47,14 @@ line does. Case doesn't matter.
 
 ## What's proved, and what's only tested
 
-These are proved of the solver's answers, for every dish and every limit:
+These are proved for every file and every limit, whenever a diagram is made.
+
+**The dish that's read** agrees with itself. Each option is in exactly one group, nothing is nested
+in itself, each group has options enough for its minimum and no maximum below that, and each rule
+links two different options of the dish. No valid order has an option without the one that it's
+nested in. The command only solves and draws such a dish, and only with answers that are true of it.
+
+**The solver's answers:**
 - An option that it calls impossible is in no valid order.
 - One that it calls unavoidable is in every valid order, and there is such an order. One that's
   "forced here" is in every valid order that offers it, and some valid orders have it and some don't.
@@ -58,7 +65,26 @@ These are proved of the solver's answers, for every dish and every limit:
 - Each impossible, unavoidable or forced option has a reason, and the rules and limits in each reason
   are enough to cause that by themselves.
 
-The proofs would allow "undecided" for everything, or a reason that blames every rule. That small
-dishes are settled, and that their reasons have nothing to spare, is only tested, against a model
-that tries every order. Reading the file, the layout, the wording, and that the SVG shows the
-solver's answers are also only tested.
+**The choice of rules to highlight:**
+- If every rule that isn't highlighted were deleted, no crossed-out option could be ordered and no
+  gold one could be left out where it's forced. For an option whose reasons weren't cut short, the
+  violet rules could go too, and for a crossed-out one so could the amber rules.
+- Each red rule is one of a set of rules that, with the groups' limits, makes a crossed-out option
+  impossible, and wouldn't without it. The same goes for each amber rule and a gold option. If the
+  dish can't be ordered at all, a red rule may be needed for that instead.
+
+The proofs stop there. They would allow every file to be refused, "undecided" for everything, or
+every rule in violet. They don't rule out a crash either: indexes and arithmetic are checked at run
+time. The rest is only tested, on examples and on random dishes of up to 30 options:
+- **Reading.** A dish that's written out, in any of the format's styles, reads back as the same dish.
+- **Solving.** Against a model that tries every order, dishes of up to 9 options are settled, no
+  reason names a group that it could spare, and no further reason is left out.
+- **The picture.** Following its lines from box to box gives back the dish, with its limits, its
+  arrows and its rules' numbers. With the style sheet applied, its marks, arcs and highlights agree
+  with the model.
+- **The panels.** The list of rules and the key agree with the picture, and the findings are true.
+- **The layout.** Everything is on the page, and no box, link, number or word hides another.
+
+The tests read the SVG with a small viewer of their own, and measure words by the program's own
+estimate, so they don't show how a real viewer's font fits. Dishes with thousands of options are
+only checked for being drawn in full, and for how many marks of each kind they have.
