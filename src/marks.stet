@@ -1,7 +1,7 @@
 // How each verdict is shown, on its option and on the rules that are to blame for it.
 import ./analysis { Analysis, Finding, bears_out, has_no_spare_rule, is_enough }
 import ./dish { Dish }
-import ./orders { Cause, is_nested, is_valid_under, is_within_limits, obeys }
+import ./orders { Cause, is_nested, is_within_limits, obeys }
 import ./verdict { Verdict }
 
 // From the least serious to the most. These names, and those of the verdicts, are classes in
@@ -117,24 +117,27 @@ pub proof fn highlighted_rules_are_enough(
   analysis: Analysis,
   blames: [Blame],
   option: Size,
-  order: List<Bool>,
 ) {
   require analysis.describes(dish) and highlights(blames, analysis.findings)
   require option < dish.options.size and analysis.findings[option].verdict is not :free | :undecided
 
   spec finding = analysis.findings[option]
   spec color = if finding.verdict == :impossible { Blame.forbids } else { Blame.forces }
-  claim if obeys_highlighted(order, dish, blames, :suspected) {
-    bears_out(order, finding.verdict, dish, option)
+  claim every order: List<Bool> {
+    if obeys_highlighted(order, dish, blames, :suspected) {
+      bears_out(order, finding.verdict, dish, option)
+    }
   }
 
-  claim if finding.why is some(why)
-      and why.is_firm(0)
-      and obeys_highlighted(order, dish, blames, color) {
-    bears_out(order, finding.verdict, dish, option)
+  claim if finding.why is some(why) and why.is_firm(0) {
+    every order: List<Bool> {
+      if obeys_highlighted(order, dish, blames, color) {
+        bears_out(order, finding.verdict, dish, option)
+      }
+    }
   }
 
-  // The first reason is enough by itself, and all of its rules are highlighted.
+  // The option's first reason is enough by itself, and all of its rules are highlighted.
   prove if finding.why is some(why) {
     is_enough(why.reasons[0], finding.verdict, dish, option)
       and covers(blames, why.reasons[0], due(finding.verdict, why.is_firm(0)))
