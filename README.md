@@ -77,11 +77,11 @@ The proofs stop there. They would allow every file to be refused, "undecided" fo
 every rule in violet. They don't rule out a crash either: indexes and arithmetic are checked at run
 time. The rest is only tested, on examples and on random dishes of up to 30 options:
 - **Reading.** A dish that's written out, in any of the format's styles, reads back as the same dish.
-- **Solving.** Against a model that tries every order, dishes of up to 9 options are settled, no
-  reason names a group that it could spare, and no further reason is left out.
+- **Solving.** Against a model that tries every order, small dishes are settled, no reason names a
+  group that it could spare, and no further reason is left out.
 - **The picture.** Following its lines from box to box gives back the dish, with its limits, its
   arrows and its rules' numbers. With the style sheet applied, its marks, arcs and highlights agree
-  with the model.
+  with the model on small dishes.
 - **The panels.** The list of rules and the key agree with the picture, and the findings are true.
 - **The layout.** Everything is on the page, and no box, link, number or word hides another.
 
