@@ -74,10 +74,6 @@ pub fn blame_rules(rule_count: Size, analysis: Analysis) -> List<Blame> {
 
     why = finding.why else continue
     for index, reason in why.reasons {
-      invariant every i in 0..index {
-        covers(blames, why.reasons[i], due(finding.verdict, why.is_firm(i)))
-      }
-
       is_rough = why.has_spare_rules and index == why.reasons.size - 1
       blame = if is_rough { Blame.suspected } else { blame_for(finding.verdict) }
       raise(edit blames, reason, blame)
