@@ -26,6 +26,8 @@ diff soup.svg out
 
 expect_exit 2 "$PROGRAM" soup.dish -o soup.dish
 expect_text err 'would overwrite'
+expect_exit 2 "$PROGRAM" -o soup.dish < soup.dish
+expect_text soup.dish 'Dish: Soup'
 
 expect_exit 2 "$PROGRAM" missing
 expect_text err 'no such file or folder'
