@@ -73,6 +73,26 @@ test "each failure has its message and exit code, and saves nothing" with scenar
   })
 }
 
+test "however the dish is given, its file is never replaced by the diagram" with scenarios {
+  file = each("", "-", "soup.dish", "./soup.dish")
+  out = each("-o soup.dish", "--out ./soup.dish")
+  with_tool(() => {
+    expect run_command("{file} {out}", input: soup)
+      == refusal(2, "--out would overwrite the dish's file")
+    expect read_file("soup.dish") == soup
+  })
+}
+
+test "any other file is replaced, even one that's as long as the dish" with scenarios {
+  file = each("", "soup.dish")
+  before = each("", "x".repeat(soup.size), soup + "\n")
+  with_tool(() => {
+    write_file("out.svg", before)
+    expect run_command("{file} -o out.svg", input: soup) == CommandResult {}
+    expect read_file("out.svg") == run_command("soup.dish").stdout
+  })
+}
+
 test "whatever fails, a saved diagram is the old one or the new one" with scenarios {
   with_tool(() => {
     write_file("soup.svg", "old")
