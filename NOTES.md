@@ -38,4 +38,4 @@
   ways is refused.
 - A line that begins with `#` and a digit, such as "#1 Combo", isn't a comment.
 - Only the first mistake in a file is reported, and mistakes in the outline come before those in rules.
-- `--out` is refused if it's the file that was named as the dish.
+- `--out` is refused if it's the dish's file, or has the same bytes, even if the dish is piped in.

@@ -32,6 +32,18 @@ fn read_dish_file(options: Options) -> List<u8> {
 
 type WouldOverwrite {}
 
+fn save_diagram(options: Options, input: [u8], svg: Str) {
+  // A dish that's piped in has no path, so its file can only be known by its bytes.
+  if options.out?.path() is some(output) and has_contents(output, input) { fail WouldOverwrite {} }
+  io.save_or_print(options.out?.path(), add => add(svg))
+}
+
+// Only a regular file is read, since reading a pipe or a terminal would wait.
+fn has_contents(path: Path, contents: [u8]) -> Bool {
+  stat = io.stat(path) else return false
+  stat.kind == :file and stat.size == contents.size and io.read(path) == contents
+}
+
 fn main() -> u8 {
   options = cli.read<Options>("menu-diagram") catch e { return cli.report(e) }
   input = read_dish_file(options) catch e {
@@ -47,8 +59,11 @@ fn main() -> u8 {
   }
 
   svg = diagram.draw(dish, analyze(dish, options.limit))
-  io.save_or_print(options.out?.path(), add => add(svg)) catch e {
-    return report_error(3, "couldn't write the diagram: {e}")
+  save_diagram(options, input, svg) catch e {
+    return match e {
+      WouldOverwrite(_) => report_error(2, "--out would overwrite the dish's file")
+      io.Error(reason) => report_error(3, "couldn't write the diagram: {reason}")
+    }
   }
 
   0
