@@ -29,6 +29,10 @@ expect_text err 'would overwrite'
 expect_exit 2 "$PROGRAM" -o soup.dish < soup.dish
 expect_text soup.dish 'Dish: Soup'
 
+ln -s loop.svg loop.svg
+expect_exit 3 "$PROGRAM" soup.dish -o loop.svg
+expect_text err "couldn't write the diagram"
+
 expect_exit 2 "$PROGRAM" missing
 expect_text err 'no such file or folder'
 
