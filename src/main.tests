@@ -93,6 +93,17 @@ test "any other file is replaced, even one that's as long as the dish" with scen
   })
 }
 
+test "an --out that can't be written is blamed, however the dish is given" with scenarios {
+  file = each("", "soup.dish")
+  out = each("no/out.svg", "soup.dish/out.svg", "locked/out.svg", ".", "x".repeat(300))
+  with_tool(() => {
+    write_file("locked/out.svg", "old")
+    scenarios.main_host().edit_disk(disk => disk.denied = ["locked", "locked/out.svg"])
+    result = run_command("{file} -o {out}", input: soup)
+    expect result.exit_code == 3 and result.stderr.contains("couldn't write the diagram")
+  })
+}
+
 test "whatever fails, a saved diagram is the old one or the new one" with scenarios {
   with_tool(() => {
     write_file("soup.svg", "old")
