@@ -22,19 +22,16 @@ fn report_error(exit_code: u8, message: Str) -> u8 {
   io.report(exit_code, "menu-diagram: {system.unquoted_line(message)}")
 }
 
-fn read_dish_file(options: Options) -> List<u8> {
-  if options.file?.path() is some(input) and options.out?.path() is some(output) {
-    if io.is_same_file(input, output) { fail WouldOverwrite {} }
-  }
-
-  io.reader_or_stdin(options.file?.path()).read_all()
-}
-
 type WouldOverwrite {}
 
 fn save_diagram(options: Options, input: [u8], svg: Str) {
-  // A dish that's piped in has no path, so its file can only be known by its bytes.
-  if options.out?.path() is some(output) and has_contents(output, input) { fail WouldOverwrite {} }
+  if options.out?.path() is some(output) {
+    is_named = options.file?.path() is some(file) and io.is_same_file(file, output)
+
+    // A dish that's piped in has no path, so its file can only be known by its bytes.
+    if is_named or has_contents(output, input) { fail WouldOverwrite {} }
+  }
+
   io.save_or_print(options.out?.path(), add => add(svg))
 }
 
@@ -46,11 +43,8 @@ fn has_contents(path: Path, contents: [u8]) -> Bool {
 
 fn main() -> u8 {
   options = cli.read<Options>("menu-diagram") catch e { return cli.report(e) }
-  input = read_dish_file(options) catch e {
-    return match e {
-      WouldOverwrite(_) => report_error(2, "--out would overwrite the dish's file")
-      io.Error(reason) => report_error(2, "{reason}")
-    }
+  input = io.reader_or_stdin(options.file?.path()).read_all() catch e {
+    return report_error(2, "{e}")
   }
 
   text = input.utf8() else return report_error(1, "the dish's file isn't UTF-8 text")
