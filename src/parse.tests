@@ -148,6 +148,14 @@ test "the path that's suggested for a namesake works, even if it has a rule's wo
     ]
 }
 
+test "the path that's suggested for a namesake works, even if it has \": Pick\"" {
+  text = "Dish: D\nStep 1: Pick a size: pick 1\n Large\nDrink: pick 1\n Large\n Tea"
+  expect mistake_in("{text}\nLarge needs Tea")
+    == (7, :ambiguous_option("Large", "Step 1: Pick a size > Large"))
+  expect parse("{text}\nStep 1: Pick a size > Large needs Tea").rules
+    == [Rule { subject: 0, kind: :needs, target: 2 }]
+}
+
 test "a rule that can be read in two ways is refused" {
   text = """
     Dish: D
