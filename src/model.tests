@@ -161,3 +161,19 @@ pub fn namesake_dish(seed: u32) -> Dish {
 
   dish
 }
+
+// Returns a larger random dish whose names are made of the format's own words and signs, in any way
+// that it allows.
+pub fn jargon_dish(seed: u32) -> Dish {
+  var rng = random.new(seed), dish = random_dish(seed, max_options: 20)
+  jargon = "Dish: : :pick pick Pick 1 to any needs excludes #1".words().list()
+  for edit group in dish.groups {
+    var words = List.filled_by(rng.below(5), _ => copy jargon[rng.below(jargon.size)])
+    words.insert(rng.between(0, words.size), group.name)
+    group.name = words.join(" ")
+  }
+
+  endings = ["", ":", " pick 1", ": pickles", ": pick 1: mild"]
+  for edit option in dish.options { option.name += endings[rng.below(endings.size)] }
+  dish
+}

@@ -39,7 +39,7 @@ test "an outline becomes nested groups and options" {
 }
 
 test "a dish reads back from its file, however that's written" (seed: u32, style: u32) {
-  for dish in [model.wordy_dish(seed), model.namesake_dish(seed)] {
+  for dish in [model.wordy_dish(seed), model.namesake_dish(seed), model.jargon_dish(seed)] {
     expect parse(outline.text_of(dish, style)) == dish
   }
 }
