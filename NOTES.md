@@ -34,8 +34,8 @@
 - The options of a group need different names, and so do groups that are side by side. No group's or
   option's name may contain `>`, and no option's may have the word "needs" or "excludes".
 - A path may leave out steps. If it's the whole path of one option, it means that option.
-- A path may pass through a group such as "Dietary needs". A rule that could then be read in two
-  ways is refused.
+- A path may pass through a group such as "Dietary needs" or "Step 1: Pick a size". A rule that could
+  then be read in two ways is refused.
 - A line that begins with `#` and a digit, such as "#1 Combo", isn't a comment.
 - Only the first mistake in a file is reported, and mistakes in the outline come before those in rules.
 - `--out` is refused if it's the dish's file, or has the same bytes, even if the dish is piped in.

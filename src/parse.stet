@@ -233,8 +233,9 @@ fn parse_count(digits: Str) -> Size? { Size.of(try digits.parse_digits(10)) }
 fn rule_kind(word: Str) -> RuleKind? { RuleKind.from_name(word.lower_ascii()) }
 
 fn is_rule(content: Str) -> Bool {
-  split_heading(content).1 is none
-    and unicode.words(content).any(word => rule_kind(word) is not none)
+  // A path may pass through a group such as "Step 1: Pick a size", and then ">" follows the "pick".
+  is_heading = split_heading(content).1 is some(limits) and not limits.has('>')
+  not is_heading and unicode.words(content).any(word => rule_kind(word) is not none)
 }
 
 fn parse_rule(content: Str, names: Names) -> Rule {
