@@ -35,3 +35,20 @@ test "a hard dish is undecided, apart from what's easy to see" {
   expect findings[..90].all(finding => finding == Finding { verdict: :undecided })
   expect findings[90].verdict == :impossible
 }
+
+// "None" links all of the pairs, so the most picks take steps that are exponential in their number.
+fn paired_toppings(pairs: Int) -> Text {
+  var text = "Toppings: pick any\n None\n"
+  for n in 0..pairs {
+    text += " a{n}\n b{n}\na{n} excludes b{n}\nNone excludes a{n}\nNone excludes b{n}\n"
+  }
+
+  text
+}
+
+test "a group that's settled at the end of a dish is settled at its start too" {
+  sides = "Side: pick 1\n Rice\n Soup\nDrink: pick 1\n Tea\n Beer\nSize: pick 1\n Half\n Full\n"
+  (before, after, toppings) = each((sides, "", 3), ("", sides, 0))
+  dish = parse("Dish: D\n{before}{paired_toppings(14)}{after}")
+  expect analyze(dish, 10_000_000).spans[toppings].most == :exactly(14)
+}
