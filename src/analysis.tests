@@ -52,3 +52,60 @@ test "a group that's settled at the end of a dish is settled at its start too" {
   dish = parse("Dish: D\n{before}{paired_toppings(14)}{after}")
   expect analyze(dish, 10_000_000).spans[toppings].most == :exactly(14)
 }
+
+// Each bowl needs one of its own two sauces, which makes the fewest sauces hard to find.
+fn paired_sauces(bowls: Int) -> Text {
+  var text = "Sauces: pick any\n"
+  for n in 0..bowls { text += " a{n}\n b{n}\n" }
+  for n in 0..bowls {
+    text += "Bowl {n}: pick 1\n x{n}\n y{n}\nx{n} needs a{n}\ny{n} needs b{n}\n"
+  }
+
+  text
+}
+
+// The platter needs more sauces than the dish allows, which makes it hard to test.
+fn greedy_platter(bowls: Int) -> Text {
+  var text = "Extra: pick any\n Platter\n  Picks: pick {bowls}\n"
+  for n in 0..2 * bowls { text += "   x{n}\nx{n} needs s{n}\n" }
+  text += "Sauces: pick up to {bowls - 1}\n"
+  for n in 0..2 * bowls { text += " s{n}\n" }
+  text
+}
+
+// Puts the part among 40 groups whose one option is plainly unavoidable.
+fn among_easy_groups(part: Str, place: Size) -> Dish {
+  var parts = List<Text>.filled_by(40, n => "Easy {n}: pick 1\n e{n}\n")
+  parts.insert(place, part)
+  parse("Dish: D\n{parts.join("")}")
+}
+
+const plenty = 1_000_000_000
+
+test "twice the steps that a dish takes in all are enough, wherever its hard part stands" {
+  hard_part = each(paired_toppings(11), paired_sauces(8), greedy_platter(5))
+  dish = among_easy_groups(hard_part, each(0, 20, 40))
+  var searcher = Searcher.new(dish.options.size, plenty)
+  verdicts = List.filled_by(dish.options.size, option => judge(edit searcher, dish, option))
+  spans = dish.groups.map(group => Span {
+    fewest: fewest_picks(edit searcher, dish, group),
+    most: most_picks(edit searcher, dish, group),
+  })
+
+  analysis = analyze(dish, 2 * (plenty - searcher.steps_left))
+  expect analysis.findings.map(finding => finding.verdict) == verdicts
+  expect analysis.spans == spans
+}
+
+test "twice the steps that the reasons take in all are enough, wherever a long one stands" {
+  var chain = "Chain: pick any\n c0\nc0 excludes c30\n"
+  for n in 1..=30 { chain += " c{n}\nc{n - 1} needs c{n}\n" }
+  dish = among_easy_groups(chain, each(0, 20, 40))
+  verdicts = analyze(dish, plenty).findings.map(finding => finding.verdict)
+
+  var searcher = Searcher.new(dish.options.size, plenty)
+  findings = explain_verdicts(edit searcher, dish, verdicts)
+  searcher.refill(2 * (plenty - searcher.steps_left))
+  expect explain_verdicts(edit searcher, dish, verdicts) == findings
+  expect findings.all(finding => finding.why?.is_complete != false)
+}
