@@ -25,9 +25,11 @@
 - An option that a group's limits force or forbid alone is marked too, and no rule is blamed for it.
 - A rule that both forbids one option and forces another is red.
 - The limit is shared: finding a first order may use a third of it, and then each option and group
-  gets an equal share of what's left. `--limit 0` draws the dish with everything undecided.
-- Explaining the marks has as many steps again, and at least 100 million. If they run out, the
-  finding says so, and rules that may or may not be needed are violet instead of red or amber.
+  gets an equal share of what's left. Those that give up share what the others leave, for as long as
+  that settles any. `--limit 0` draws the dish with everything undecided.
+- Explaining the marks has as many steps again, and at least 100 million, shared in the same way. If
+  they run out, the finding says so, and rules that may or may not be needed are violet instead of
+  red or amber.
 - Rules are numbered from 1 in the order of the file. They may stand anywhere after the dish's name.
 - A rule links two different options. It can't name a group, or say "or".
 - A group that asks for more picks than it has options is a mistake. A maximum that's too high isn't.

@@ -89,21 +89,68 @@ pub fn analyze(dish: Dish, steps: Size) -> Analysis {
     }
   }
 
-  var verdicts = List<Verdict>(), spans = List<Span>()
-  for option in 0..dish.options.size {
-    jobs_left = dish.options.size - option + 2 * dish.groups.size
-    verdicts.push(searcher.with_share(jobs_left, share => judge(edit share, dish, option)))
+  var answers = Answers {
+    verdicts: List.filled(dish.options.size, Verdict.undecided),
+    spans: List.filled(dish.groups.size, Span { fewest: :undecided, most: :undecided }),
   }
 
-  for at, group in dish.groups {
-    jobs_left = 2 * (dish.groups.size - at)
-    fewest = searcher.with_share(jobs_left, share => fewest_picks(edit share, dish, group))
-    most = searcher.with_share(jobs_left - 1, share => most_picks(edit share, dish, group))
-    spans.push(Span { fewest, most })
+  // Easy jobs leave most of their shares, so those that gave up try again with what's left.
+  loop {
+    invariant answers.are_true_of(dish)
+
+    undecided = answers.count_undecided()
+    answers.decide_more(edit searcher, dish)
+    if answers.count_undecided() == undecided { break }
   }
 
   searcher.refill(explaining_steps(steps))
-  Analysis { findings: explain_verdicts(edit searcher, dish, verdicts), spans }
+  Analysis {
+    findings: explain_verdicts(edit searcher, dish, answers.verdicts),
+    spans: answers.spans,
+  }
+}
+
+type Answers { verdicts: List<Verdict>, spans: List<Span> }
+
+spec fn Answers.are_true_of(self, dish: Dish) -> Bool {
+  @verdicts.size == dish.options.size
+    and @spans.size == dish.groups.size
+    and (every option, verdict in @verdicts { is_true_of(verdict, dish, option) })
+    and every at, span in @spans {
+      is_fewest(span.fewest, dish, dish.groups[at]) and is_most(span.most, dish, dish.groups[at])
+    }
+}
+
+fn Answers.count_undecided(self) -> Int {
+  @verdicts.count(verdict => verdict == :undecided)
+    + @spans.count(span => span.fewest == :undecided)
+    + @spans.count(span => span.most == :undecided)
+}
+
+// Tries once for each answer that's undecided, with an equal share of the steps that are left.
+fn Answers.decide_more(edit self, edit searcher: Searcher, dish: Dish) {
+  proved require @are_true_of(dish)
+  claim @are_true_of(dish)
+
+  var jobs_left = @count_undecided()
+  for option in 0..dish.options.size {
+    if @verdicts[option] != :undecided { continue }
+    @verdicts[option] = searcher.with_share(jobs_left, share => judge(edit share, dish, option))
+    jobs_left -= 1
+  }
+
+  for at, group in dish.groups {
+    edit span = @spans[at]
+    if span.fewest == :undecided {
+      span.fewest = searcher.with_share(jobs_left, share => fewest_picks(edit share, dish, group))
+      jobs_left -= 1
+    }
+
+    if span.most == :undecided {
+      span.most = searcher.with_share(jobs_left, share => most_picks(edit share, dish, group))
+      jobs_left -= 1
+    }
+  }
 }
 
 // A verdict takes far more steps to explain than to reach, so explanations have steps of their own,
@@ -120,24 +167,50 @@ fn explain_verdicts(edit searcher: Searcher, dish: Dish, verdicts: [Verdict]) ->
   var findings = List<Finding>()
   var jobs_left: Int = verdicts.count(verdict => verdict is not :free | :undecided)
   for option, verdict in verdicts {
-    question: List<Limit> = match verdict {
-      :impossible => [including(option)]
-      :unavoidable => [without(option)]
-      :implied => [offering(dish.groups[dish.options[option].group]), without(option)]
-      :free | :undecided => {
-        findings.push(Finding { verdict })
-        continue
-      }
+    if verdict is :free | :undecided {
+      findings.push(Finding { verdict })
+      continue
     }
 
-    why = searcher.with_share(jobs_left, share => explain(edit share, dish, question))
-    prove every index, reason in why.reasons {
-      if why.is_firm(index) { has_no_spare_rule(reason, verdict, dish, option) }
-    }
-
-    findings.push(Finding { verdict, why })
+    findings.push(
+      searcher.with_share(jobs_left, share => explain_verdict(edit share, dish, option, verdict))
+    )
     jobs_left -= 1
   }
 
-  findings
+  // Those that were cut short try again with what the others left.
+  loop {
+    cut_short = findings.count(finding => finding.is_cut_short())
+    jobs_left = cut_short
+    for option, verdict in verdicts {
+      if verdict is :free | :undecided or not findings[option].is_cut_short() { continue }
+      again =
+        searcher.with_share(jobs_left, share => explain_verdict(edit share, dish, option, verdict))
+      if not again.is_cut_short() { findings[option] = again }
+      jobs_left -= 1
+    }
+
+    if findings.count(finding => finding.is_cut_short()) == cut_short { return findings }
+  }
+}
+
+fn Finding.is_cut_short(self) -> Bool { @why?.is_complete == false }
+
+fn explain_verdict(edit searcher: Searcher, dish: Dish, option: Size, verdict: Verdict) -> Finding {
+  proved require is_true_of(verdict, dish, option) and verdict is not :free | :undecided
+  claim result.verdict == verdict and is_explained(result, dish, option)
+
+  question: List<Limit> = match verdict {
+    :impossible => [including(option)]
+    :unavoidable => [without(option)]
+    :implied => [offering(dish.groups[dish.options[option].group]), without(option)]
+    :free | :undecided => panic("only a mark has reasons")
+  }
+
+  why = explain(edit searcher, dish, question)
+  prove every index, reason in why.reasons {
+    if why.is_firm(index) { has_no_spare_rule(reason, verdict, dish, option) }
+  }
+
+  Finding { verdict, why }
 }
