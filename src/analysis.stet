@@ -56,10 +56,12 @@ pub spec fn cannot_be_ordered(dish: Dish) -> Bool {
 
 pub spec fn is_explained(finding: Finding, dish: Dish, option: Size) -> Bool {
   why = finding.why else return finding.verdict is :free | :undecided
-  why.reasons.size > 0 and every index, reason in why.reasons {
-    is_enough(reason, finding.verdict, dish, option)
-      and if why.is_firm(index) { has_no_spare_rule(reason, finding.verdict, dish, option) }
-  }
+  why.reasons.size > 0
+    and not (why.is_complete and why.has_spare_rules)
+    and every index, reason in why.reasons {
+      is_enough(reason, finding.verdict, dish, option)
+        and if why.is_firm(index) { has_no_spare_rule(reason, finding.verdict, dish, option) }
+    }
 }
 
 pub spec fn Analysis.describes(self, dish: Dish) -> Bool {

@@ -46,6 +46,7 @@ pub fn explain(edit searcher: Searcher, dish: Dish, question: [Limit]) -> Explan
   }
 
   claim not result.reasons.is_empty()
+  claim not (result.is_complete and result.has_spare_rules)
   claim every reason in result.reasons { rules_out(reason, dish, question) }
   claim every reason in result.reasons {
     every cause in reason { is_part_of(cause, dish) }

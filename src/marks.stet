@@ -106,8 +106,9 @@ spec fn obeys_highlighted(order: [Bool], dish: Dish, blames: [Blame], least: Bla
     }
 }
 
-// Deleting every rule that isn't highlighted would leave the option's mark true. If it has a firm
-// reason, the violet rules could go too, and for a cross so could the amber ones.
+// Deleting every rule that isn't highlighted would leave the option's mark true. If its reasons
+// weren't cut short, or one is firm, the violet rules could go too, and for a cross so could the
+// amber ones.
 pub proof fn highlighted_rules_are_enough(
   dish: Dish,
   analysis: Analysis,
@@ -125,7 +126,7 @@ pub proof fn highlighted_rules_are_enough(
     }
   }
 
-  claim if finding.why is some(why) and why.is_firm(0) {
+  claim if finding.why is some(why) and (why.is_complete or why.is_firm(0)) {
     every order: List<Bool> {
       if obeys_highlighted(order, dish, blames, color) {
         bears_out(order, finding.verdict, dish, option)
