@@ -40,3 +40,7 @@ test "text is measured and wrapped by its letters" {
   expect font.width("e\u{301}") == font.width("e")
   expect font.wrap("Soft egg extraordinaire", 50) == ["Soft egg", "extraordinaire"]
 }
+
+test "five chilies get the 81 pixels that Chromium draws them in" {
+  expect Font { size: 13 }.width("🌶️".repeat(5)) >= 81
+}
