@@ -86,5 +86,7 @@ time. The rest is only tested, on examples and on random dishes of up to 30 opti
 - **The layout.** Everything is on the page, and no box, link, number or word hides another.
 
 The tests read the SVG with a small viewer of their own, and measure words by the program's own
-estimate, so they don't show how a real viewer's font fits. Dishes with thousands of options are
-only checked for being drawn in full, and for how many marks of each kind they have.
+estimate. Where Chromium is installed, a script checks that names fit their boxes in its fonts, for
+Latin, Greek, Cyrillic and Hebrew letters, symbols and emoji. Other writing systems aren't checked.
+Dishes with thousands of options are only checked for being drawn in full, and for how many marks of
+each kind they have.
