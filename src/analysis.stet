@@ -10,8 +10,9 @@ import ./orders {
 import ./search { Searcher }
 import ./verdict { Verdict, is_true_of, judge }
 
-// `why` is none if the option is free or undecided.
-pub data Finding { verdict: Verdict, why: Explanation? = none }
+// `why` is none if the option is free or undecided. If the dish can't be ordered, all of its
+// options share one, which may name every rule.
+pub data Finding { verdict: Verdict, why: Frozen<Explanation>? = none }
 
 pub data Span { fewest: Extreme, most: Extreme }
 
@@ -84,7 +85,7 @@ pub fn analyze(dish: Dish, steps: Size) -> Analysis {
   var searcher = Searcher.new(dish.options.size, steps)
   if searcher.with_share(3, share => find_order(edit share, dish, [])) is :no_order {
     searcher.refill(explaining_steps(steps))
-    why = explain(edit searcher, dish, [])
+    why = Frozen.of(explain(edit searcher, dish, []))
     return Analysis {
       findings: List.filled(dish.options.size, Finding { verdict: :impossible, why }),
       spans: List.filled(dish.groups.size, Span { fewest: :never_offered, most: :never_offered }),
@@ -214,5 +215,5 @@ fn explain_verdict(edit searcher: Searcher, dish: Dish, option: Size, verdict: V
     if why.is_firm(index) { has_no_spare_rule(reason, verdict, dish, option) }
   }
 
-  Finding { verdict, why }
+  Finding { verdict, why: Frozen.of(why) }
 }

@@ -255,7 +255,7 @@ test "a rule that may be spare is violet, unless another option's reason needs i
     has_spare_rules: true,
   }
 
-  analysis.findings[0] = Finding { verdict: :impossible, why }
+  analysis.findings[0] = Finding { verdict: :impossible, why: Frozen.of(why) }
   picture = picture_in(painted(read_svg(draw(dish, analysis))))
   expect link_hues(picture) == [:violet, :red, :red]
 }

@@ -9,10 +9,10 @@ test "a rule is shown by its most serious blame, and is only suspected if it may
   }
 
   findings: List<Finding> = [
-    Finding { verdict: :impossible, why: rough },
+    Finding { verdict: :impossible, why: Frozen.of(rough) },
     Finding {
       verdict: :implied,
-      why: Explanation { reasons: [[:rule(0), :rule(1)]], is_complete: true },
+      why: Frozen.of(Explanation { reasons: [[:rule(0), :rule(1)]], is_complete: true }),
     },
   ]
 

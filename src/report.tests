@@ -47,7 +47,8 @@ test "only a dish that was fully tested gets the all-clear" {
 test "further reasons are given, and so is a warning if there may be more" {
   dish = parse("Dish: D\nG: pick any\n a\n b\na needs b\nb needs a")
   why = Explanation { reasons: [[:rule(0)], [:rule(1)]], is_complete: false }
-  sentences = explanation_text(Finding { verdict: :impossible, why }, dish, Names.new(dish))
+  sentences =
+    explanation_text(Finding { verdict: :impossible, why: Frozen.of(why) }, dish, Names.new(dish))
   expect sentences[1] == "Also because b needs a (rule 2)."
   expect sentences[2].starts_with("The search limit was reached")
 }

@@ -43,6 +43,11 @@ assert not any("undecided" in name or "suspected" in name for name in counts if 
 counts = marks(random_dish(3000, 10000))
 assert counts["option undecided"] == 30000 and total(counts, "rule") == 10000, counts
 
+# A chain of rules spoils a whole dish, so one reason with all of them is every option's.
+lines = ["Base: pick 1", " o0", "G: pick any"] + [f" o{at}" for at in range(1, 30000)]
+lines += [f"o{at} needs o{at + 1}" for at in range(9999)] + ["o9999 excludes o0"]
+assert marks(lines)["option impossible"] == 30000
+
 # Twelve bowls can't have different sauces out of eleven, but the search can't show that in time.
 lines = []
 for bowl in range(12):
