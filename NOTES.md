@@ -9,7 +9,12 @@
 - **Which rules are "responsible" when there are several causes?** Each reason has no rule to spare,
   and reasons are added until removing all of their rules would cure the problem.
 - **What is a "modest size"?** No size is refused. The search has a limit on its steps, and what it
-  can't settle within that is undecided.
+  can't settle within that is undecided. That can happen to a small dish that calls for counting:
+  with 25 pairs of toppings that exclude each other, and a "None" that excludes them all, the most
+  picks are undecided. Settling those would take a stronger solver.
+- **Should invisible characters in a file be refused?** They're accepted. A lone CR or U+2028 is a
+  space and doesn't end a line, so it can join two options, or hide a rule in a comment. A mark such
+  as U+202E in a name reverses the rest of its line in the panels.
 
 ## Rules that must always hold
 1. An option is crossed out only when no valid order can contain it.
