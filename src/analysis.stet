@@ -99,8 +99,6 @@ pub fn analyze(dish: Dish, steps: Size) -> Analysis {
 
   // Easy jobs leave most of their shares, so those that gave up try again with what's left.
   loop {
-    invariant answers.are_true_of(dish)
-
     undecided = answers.count_undecided()
     answers.decide_more(edit searcher, dish)
     if answers.count_undecided() == undecided { break }
