@@ -73,6 +73,21 @@ test "each failure has its message and exit code, and saves nothing" with scenar
   })
 }
 
+test "a lone CR ends a line" with scenarios {
+  with_tool(() => {
+    broth = "Dish: Ramen\nBroth: pick 1\n  Shoyu\n  Miso\n"
+    expect run_command("", input: "{broth}# Allergy\rShoyu excludes Peanut\n")
+      == refusal(1, "line 6: no option is called \"Peanut\"")
+    mixed = "Dish: Ramen\r\nBroth: pick 1\r  Shoyu\n  Miso\r\n\rShoyu needs Tea\r"
+    expect run_command("", input: mixed) == refusal(1, "line 6: no option is called \"Tea\"")
+
+    text = "{broth}Toppings: pick any\n  Corn\nCorn needs Miso\n"
+    write_file("ramen.dish", text.replace("\n", "\r"))
+    expect run_command("ramen.dish -o ramen.svg") == CommandResult {}
+    expect read_file("ramen.svg") == run_command("", input: text).stdout
+  })
+}
+
 test "however the dish is given, its file is never replaced by the diagram" with scenarios {
   file = each("", "-", "soup.dish", "./soup.dish")
   out = each("-o soup.dish", "--out ./soup.dish")
