@@ -1,6 +1,9 @@
 // Dishes that were pasted from elsewhere, with line ends and characters that staff can't see.
+import random
 import ./analysis { analyze }
 import ./dish { Dish }
+import ./model
+import ./outline
 import ./parse { parse }
 import ./verdict { Verdict }
 
@@ -10,8 +13,73 @@ fn verdicts(dish: Dish) -> List<Verdict> {
   analyze(dish, 1_000_000).findings.map(finding => finding.verdict)
 }
 
+// The diagram is drawn from the dish alone, so files that read the same give the same output.
+type Reading = accepted(Dish) | refused(line: Int, message: Text)
+
+fn reading_of(text: Str) -> Reading {
+  dish = parse(text) catch mistake { return :refused(mistake.line, mistake.problem.message()) }
+  :accepted(dish)
+}
+
+fn any_dish(seed: u32) -> Dish {
+  if seed % 2 == 0 { model.namesake_dish(seed) } else { model.jargon_dish(seed) }
+}
+
+fn lines_of(dish: Dish, style: u32) -> List<Text> {
+  outline.text_of(dish, style).lines().map(line => copy line)
+}
+
+// Returns a file that often has a mistake.
+fn perhaps_damaged(take lines: List<Text>, edit rng: random.Rng) -> List<Text> {
+  at = rng.below(lines.size)
+  match rng.below(4) {
+    0 => lines.insert(at, lines[at])
+    1 => lines[at] = lines[at].first_chars(rng.between(0, lines[at].char_count()))
+    2 => lines.swap(at, rng.below(lines.size))
+    else => {}
+  }
+
+  lines
+}
+
+// Ends each line in its own way.
+fn with_any_ends(lines: [Text], edit rng: random.Rng) -> Text {
+  var text = ""
+  for line in lines {
+    text.add(line)
+
+    // An LF straight after a CR would be part of the same line end.
+    text.add(["\r", "\r\n", "\n"][rng.below(if text.ends_with("\r") { 2 } else { 3 })])
+  }
+
+  text
+}
+
 test "a rule after a comment that ends with a lone CR is read" {
   dish = parse("{ramen}Corn needs Miso\n# Allergy\rCorn excludes Miso\n")
   expect dish.rules.size == 2
   expect verdicts(dish) == [:free, :free, :impossible]
+}
+
+test "however each line ends, the whole dish is read, and lines are counted" (
+  seed: u32,
+  style: u32,
+) {
+  dish = any_dish(seed)
+  var rng = random.new(style), lines = lines_of(dish, style)
+  expect reading_of(with_any_ends(lines, edit rng)) == :accepted(dish)
+
+  title = lines.find_where(line => line.contains(dish.name))
+  at = rng.between((title else panic("a dish has a name")) + 1, lines.size)
+  lines.insert(at, "Tea needs Milk")
+  expect reading_of(with_any_ends(lines, edit rng))
+    == :refused(at + 1, "no option is called \"Tea\"")
+}
+
+test "changing all of a file's line ends changes nothing" (seed: u32, style: u32) {
+  var rng = random.new(style)
+  lines = perhaps_damaged(lines_of(any_dish(seed), style), edit rng)
+  for line_end in ["\n", "\r\n", "\r"] {
+    expect reading_of(lines.join(line_end)) == reading_of(with_any_ends(lines, edit rng))
+  }
 }
