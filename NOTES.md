@@ -12,7 +12,7 @@
   can't settle within that is undecided. That can happen to a small dish that calls for counting:
   with 25 pairs of toppings that exclude each other, and a "None" that excludes them all, the most
   picks are undecided. Settling those would take a stronger solver.
-- **Should invisible characters in a file be refused?** They're accepted. A lone CR or U+2028 is a
+- **Should invisible characters in a file be refused?** They're accepted. U+2028 is a
   space and doesn't end a line, so it can join two options, or hide a rule in a comment. A mark such
   as U+202E in a name reverses the rest of its line in the panels.
 
@@ -24,6 +24,9 @@
 5. When the search gives up, the diagram says "undecided". It never guesses, and an option with no
    mark can really be both taken and left.
 6. Every option and every rule is drawn, and no box or link hides another.
+7. No rule is silently lost because of the way the line before it ends.
+8. Changing all of a file's line ends to LF, to CRLF or to CR never changes its diagram or its
+   message.
 
 ## Other rules that a user would notice
 - If a dish has no valid order, every option is crossed out and none is unavoidable.

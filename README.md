@@ -35,6 +35,8 @@ options indented below it. A group that's indented below an option is only offer
 is picked. A rule isn't indented. If two options share a name, say which with a path, as the last
 line does. Case doesn't matter.
 
+A line ends with LF, CRLF or a lone CR, in any mix.
+
 ## Reading the diagram
 
 | Mark | Meaning |

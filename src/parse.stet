@@ -86,12 +86,7 @@ spec fn is_in(node: Node, dish: Dish) -> Bool {
 pub fn parse(text: Str) -> Dish {
   claim if succeeds { is_consistent(result) }
 
-  var lines = List<(Int, Str)>()
-  for index, line in text.lines() {
-    content = unicode.trim(line)
-    if not content.is_empty() and not is_comment(content) { lines.push((index + 1, line)) }
-  }
-
+  lines = numbered_lines(text)
   (title_line, title) = lines.first() else fail Mistake { line: 1, problem: :no_dish_name }
   name = dish_name(title) else fail Mistake { line: title_line, problem: :no_dish_name }
   var outline = Outline {
@@ -117,6 +112,17 @@ pub fn parse(text: Str) -> Dish {
   }
 
   dish
+}
+
+// Returns the lines that are neither blank nor comments, each with its number.
+fn numbered_lines(text: Str) -> List<(Int, Text)> {
+  var lines = List<(Int, Text)>()
+  for index, line in text.replace("\r\n", "\n").replace("\r", "\n").lines() {
+    content = unicode.trim(line)
+    if not content.is_empty() and not is_comment(content) { lines.push((index + 1, line)) }
+  }
+
+  lines
 }
 
 // Menus have names such as "#1 Combo", which mustn't vanish.
