@@ -88,6 +88,23 @@ test "a lone CR ends a line" with scenarios {
   })
 }
 
+test "a line separator or a control character is refused, before any other mistake" with scenarios {
+  (input, line, code) = each(
+    (
+      "Dish: Ramen\nBroth: pick 1\n  Shoyu\n  Miso\n# Allergy\u{2028}Shoyu excludes Miso\n",
+      5,
+      "2028",
+    ),
+    ("Dish: Ramen\nBroth: pick lots\n  Shoyu\u{b}  Miso\n", 3, "000B"),
+  )
+
+  with_tool(() => {
+    expect run_command("-o out.svg", input: input)
+      == refusal(1, "line {line}: the invisible character U+{code} isn't allowed")
+    expect read_file("out.svg") is none
+  })
+}
+
 test "however the dish is given, its file is never replaced by the diagram" with scenarios {
   file = each("", "-", "soup.dish", "./soup.dish")
   out = each("-o soup.dish", "--out ./soup.dish")
