@@ -1,5 +1,6 @@
 // Dishes that were pasted from elsewhere, with line ends and characters that staff can't see.
 import random
+import unicode
 import ./analysis { analyze }
 import ./dish { Dish }
 import ./model
@@ -8,6 +9,20 @@ import ./parse { parse }
 import ./verdict { Verdict }
 
 const ramen = "Dish: Ramen\nBroth: pick 1\n  Shoyu\n  Miso\nToppings: pick any\n  Corn\n"
+
+// This list is written out from README.md, and not taken from the code that it checks.
+const refused_ranges = [(0x0, 0x8), (0xb, 0xc), (0xe, 0x1f), (0x7f, 0x9f), (0x2028, 0x2029)]
+
+fn chars_in(ranges: [(Int, Int)]) -> List<Char> {
+  var chars = List<Char>()
+  for (first, last) in ranges {
+    for code in first..=last {
+      if Char.of(u32(code)) is some(c) { chars.push(c) }
+    }
+  }
+
+  chars
+}
 
 fn verdicts(dish: Dish) -> List<Verdict> {
   analyze(dish, 1_000_000).findings.map(finding => finding.verdict)
@@ -40,6 +55,10 @@ fn perhaps_damaged(take lines: List<Text>, edit rng: random.Rng) -> List<Text> {
   }
 
   lines
+}
+
+fn insert_anywhere(edit line: Text, c: Char, edit rng: random.Rng) {
+  line.insert(line.first_chars(rng.between(0, line.char_count())).size, "{c}")
 }
 
 // Ends each line in its own way.
@@ -81,5 +100,30 @@ test "changing all of a file's line ends changes nothing" (seed: u32, style: u32
   lines = perhaps_damaged(lines_of(any_dish(seed), style), edit rng)
   for line_end in ["\n", "\r\n", "\r"] {
     expect reading_of(lines.join(line_end)) == reading_of(with_any_ends(lines, edit rng))
+  }
+}
+
+test "the first refused character is reported, wherever it stands" (seed: u32, style: u32) {
+  var rng = random.new(style)
+  lines = perhaps_damaged(lines_of(any_dish(seed), style), edit rng)
+  refused = chars_in(refused_ranges)
+  for c in refused {
+    var spoiled = copy lines
+    at = rng.below(lines.size)
+    insert_anywhere(edit spoiled[at], c, edit rng)
+    spoiled[rng.between(at, lines.size - 1)].push_char(refused[rng.below(refused.size)])
+    expect reading_of(with_any_ends(spoiled, edit rng))
+      == :refused(at + 1, "the invisible character U+{Int(c).hex(4).upper_ascii()} isn't allowed")
+  }
+}
+
+test "a comment never hides a rule behind anything that could be shown as a line end" {
+  for c in chars_in([(0, 0x10ffff)]) {
+    if c != '\t' and unicode.category(c) is :control | :line_separator | :paragraph_separator {
+      match reading_of("{ramen}# Allergy{c}Corn excludes Miso") {
+        :accepted(dish) => expect dish.rules.size == 1
+        :refused(line, _) => expect line == 7
+      }
+    }
   }
 }
