@@ -12,8 +12,7 @@
   can't settle within that is undecided. That can happen to a small dish that calls for counting:
   with 25 pairs of toppings that exclude each other, and a "None" that excludes them all, the most
   picks are undecided. Settling those would take a stronger solver.
-- **Should invisible characters in a file be refused?** They're accepted. U+2028 is a
-  space and doesn't end a line, so it can join two options, or hide a rule in a comment. A mark such
+- **Should other invisible characters in a file be refused?** They're accepted. A mark such
   as U+202E in a name reverses the rest of its line in the panels.
 
 ## Rules that must always hold
@@ -48,4 +47,5 @@
   then be read in two ways is refused.
 - A line that begins with `#` and a digit, such as "#1 Combo", isn't a comment.
 - Only the first mistake in a file is reported, and mistakes in the outline come before those in rules.
+- A file that isn't UTF-8 is refused as that, whatever control characters its bytes might stand for.
 - `--out` is refused if it's the dish's file, or has the same bytes, even if the dish is piped in.

@@ -35,7 +35,12 @@ options indented below it. A group that's indented below an option is only offer
 is picked. A rule isn't indented. If two options share a name, say which with a path, as the last
 line does. Case doesn't matter.
 
-A line ends with LF, CRLF or a lone CR, in any mix.
+A line ends with LF, CRLF or a lone CR, in any mix. Pasted text can also bring characters that can't
+be seen:
+
+| Characters | What happens |
+|-|-|
+| U+2028, U+2029, and the control characters (U+0000–001F, U+007F–009F) but tab, LF and CR | The file is refused, even for one in a comment. The first is reported with its line, before any other mistake. |
 
 ## Reading the diagram
 

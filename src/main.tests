@@ -51,7 +51,7 @@ test "the command draws the dish that it's given, with just the steps that it's 
 
 test "names can't add markup" with scenarios {
   with_tool(() => {
-    svg = run_command("", input: "Dish: <script\nA&B: pick 1\n <img\u{1}").stdout
+    svg = run_command("", input: "Dish: <script\nA&B: pick 1\n <img\u{ffff}").stdout
     expect svg.contains("&lt;script")
       and svg.contains("A&amp;B")
       and svg.contains("&lt;img\u{fffd}")

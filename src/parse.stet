@@ -3,11 +3,13 @@ import unicode
 import ./dish {
   Dish, Group, Option, Rule, RuleKind, has_enough_options, is_consistent, is_tree, links_two,
 }
+import ./invisible
 import ./names { Names }
 
 pub data Mistake { line: Int, problem: Problem }
 
 pub type Problem =
+  | refused_character(Char)
   | no_dish_name
   | no_groups
   | no_name
@@ -27,6 +29,7 @@ pub type Problem =
 
 pub fn Problem.message(self) -> Text {
   match self {
+    :refused_character(c) => "the invisible character U+{Int(c).hex(4).upper_ascii()} isn't allowed"
     :no_dish_name => "the file has to begin with the dish's name, as in \"Dish: Ramen\""
     :no_groups => "the dish has no groups, such as \"Broth: pick 1\""
     :no_name => "a name is missing"
@@ -118,6 +121,12 @@ pub fn parse(text: Str) -> Dish {
 fn numbered_lines(text: Str) -> List<(Int, Text)> {
   var lines = List<(Int, Text)>()
   for index, line in text.replace("\r\n", "\n").replace("\r", "\n").lines() {
+    for c in line.chars {
+      if invisible.is_refused(c) {
+        fail Mistake { line: index + 1, problem: :refused_character(c) }
+      }
+    }
+
     content = unicode.trim(line)
     if not content.is_empty() and not is_comment(content) { lines.push((index + 1, line)) }
   }

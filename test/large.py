@@ -9,7 +9,7 @@ import xml.etree.ElementTree as ElementTree
 
 def marks(lines):
     """Counts the classes of the options, links and arcs' tags in the picture, without its panels."""
-    text = "\n".join(["Dish: Test <&> \x01"] + lines)
+    text = "\n".join(["Dish: Test <&> \uffff"] + lines)
     run = subprocess.run([os.environ["PROGRAM"]], input=text.encode(), capture_output=True)
     assert run.returncode == 0, run.stderr
     group = "{http://www.w3.org/2000/svg}g"
