@@ -2,6 +2,7 @@
 import random
 import unicode
 import ./analysis { analyze }
+import ./diagram
 import ./dish { Dish }
 import ./model
 import ./outline
@@ -126,4 +127,22 @@ test "a comment never hides a rule behind anything that could be shown as a line
       }
     }
   }
+}
+
+test "a line with only a zero-width space isn't an option" {
+  expect verdicts(parse("Dish: D\nToppings: pick 1\n  Corn\n  \u{200b}\n")) == [:unavoidable]
+  expect reading_of("Dish: Ramen\nToppings: pick 2\n  Corn\n  \u{200b}\n")
+    == :refused(2, "this group asks for 2 picks, but only has 1")
+}
+
+test "a zero-width space doesn't make a name differ" {
+  pasted = ramen.replace("Corn", "Corn\u{200b}")
+  expect reading_of("{pasted}Corn needs Miso\n") == :accepted(parse("{ramen}Corn needs Miso\n"))
+  expect reading_of("{pasted}Sides: pick any\n  Corn\nCorn needs Miso\n")
+    == :refused(9, "several options are called \"Corn\", so say which, as in \"Toppings > Corn\"")
+}
+
+test "a name can't reverse its line in the panels" {
+  dish = parse("{ramen}Corn needs Miso\n".replace("Corn", "Co\u{202e}rn"))
+  expect diagram.draw(dish, analyze(dish, 1_000_000)).contains(">Corn needs Miso<")
 }
