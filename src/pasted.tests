@@ -11,8 +11,19 @@ import ./verdict { Verdict }
 
 const ramen = "Dish: Ramen\nBroth: pick 1\n  Shoyu\n  Miso\nToppings: pick any\n  Corn\n"
 
-// This list is written out from README.md, and not taken from the code that it checks.
+// These lists are written out from README.md, and not taken from the code that they check.
 const refused_ranges = [(0x0, 0x8), (0xb, 0xc), (0xe, 0x1f), (0x7f, 0x9f), (0x2028, 0x2029)]
+
+const dropped_ranges = [
+  (0xad, 0xad),
+  (0x61c, 0x61c),
+  (0x200b, 0x200b),
+  (0x200e, 0x200f),
+  (0x202a, 0x202e),
+  (0x2060, 0x2060),
+  (0x2066, 0x2069),
+  (0xfeff, 0xfeff),
+]
 
 fn chars_in(ranges: [(Int, Int)]) -> List<Char> {
   var chars = List<Char>()
@@ -60,6 +71,23 @@ fn perhaps_damaged(take lines: List<Text>, edit rng: random.Rng) -> List<Text> {
 
 fn insert_anywhere(edit line: Text, c: Char, edit rng: random.Rng) {
   line.insert(line.first_chars(rng.between(0, line.char_count())).size, "{c}")
+}
+
+// Adds up to three of `chars` to each line. Many of them go in its indent or at its end.
+fn sprinkled(take lines: List<Text>, chars: [Char], edit rng: random.Rng) -> List<Text> {
+  for edit line in lines {
+    for _ in 0..rng.below(4) {
+      c = chars[rng.below(chars.size)]
+      indent = line.size - line.trim_start().size
+      match rng.below(4) {
+        0 => line.insert(rng.between(0, indent), "{c}")
+        1 => line.push_char(c)
+        else => insert_anywhere(edit line, c, edit rng)
+      }
+    }
+  }
+
+  lines
 }
 
 // Ends each line in its own way.
@@ -145,4 +173,18 @@ test "a zero-width space doesn't make a name differ" {
 test "a name can't reverse its line in the panels" {
   dish = parse("{ramen}Corn needs Miso\n".replace("Corn", "Co\u{202e}rn"))
   expect diagram.draw(dish, analyze(dish, 1_000_000)).contains(">Corn needs Miso<")
+}
+
+test "adding dropped characters anywhere in its lines never changes a file" (
+  seed: u32,
+  style: u32,
+) {
+  var rng = random.new(style)
+  lines = perhaps_damaged(lines_of(any_dish(seed), style), edit rng)
+  pasted = sprinkled(lines, chars_in(dropped_ranges), edit rng)
+  expect reading_of(with_any_ends(pasted, edit rng)) == reading_of(lines.join("\n"))
+}
+
+test "a dropped character between a CR and an LF is a blank line" {
+  expect reading_of("Dish: D\r\u{200b}\nEgg") is :refused(3, _)
 }
