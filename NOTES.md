@@ -12,8 +12,6 @@
   can't settle within that is undecided. That can happen to a small dish that calls for counting:
   with 25 pairs of toppings that exclude each other, and a "None" that excludes them all, the most
   picks are undecided. Settling those would take a stronger solver.
-- **Should other invisible characters in a file be refused?** They're accepted. A mark such
-  as U+202E in a name reverses the rest of its line in the panels.
 
 ## Rules that must always hold
 1. An option is crossed out only when no valid order can contain it.
@@ -24,8 +22,8 @@
    mark can really be both taken and left.
 6. Every option and every rule is drawn, and no box or link hides another.
 7. No rule is silently lost because of the way the line before it ends.
-8. Changing all of a file's line ends to LF, to CRLF or to CR never changes its diagram or its
-   message.
+8. Changing all of a file's line ends to LF, to CRLF or to CR, or adding dropped characters anywhere
+   within its lines, never changes its diagram or its message.
 
 ## Other rules that a user would notice
 - If a dish has no valid order, every option is crossed out and none is unavoidable.
@@ -48,4 +46,5 @@
 - A line that begins with `#` and a digit, such as "#1 Combo", isn't a comment.
 - Only the first mistake in a file is reported, and mistakes in the outline come before those in rules.
 - A file that isn't UTF-8 is refused as that, whatever control characters its bytes might stand for.
+- A CR and an LF with only dropped characters between them end two lines, as an editor shows them.
 - `--out` is refused if it's the dish's file, or has the same bytes, even if the dish is piped in.

@@ -41,6 +41,7 @@ be seen:
 | Characters | What happens |
 |-|-|
 | U+2028, U+2029, and the control characters (U+0000–001F, U+007F–009F) but tab, LF and CR | The file is refused, even for one in a comment. The first is reported with its line, before any other mistake. |
+| U+00AD, U+061C, U+200B, U+200E, U+200F, U+202A–202E, U+2060, U+2066–2069 and U+FEFF | They're dropped, so the dish is read and drawn as if they weren't there. |
 
 ## Reading the diagram
 

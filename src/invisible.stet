@@ -8,3 +8,23 @@ pub fn is_refused(c: Char) -> Bool {
     else => false
   }
 }
+
+// These only guide where lines break, and which way they run.
+fn is_dropped(c: Char) -> Bool {
+  match c {
+    '\u{ad}' | '\u{200b}' | '\u{2060}' | '\u{feff}' => true
+    '\u{61c}' | '\u{200e}' | '\u{200f}' | '\u{202a}'..='\u{202e}' | '\u{2066}'..='\u{2069}' => true
+    else => false
+  }
+}
+
+pub fn without_dropped(text: Str) -> Text { without(text, is_dropped) }
+
+fn without(text: Str, is_unwanted: fn(Char) -> Bool) -> Text {
+  var rest = ""
+  for c in text.chars {
+    if not is_unwanted(c) { rest.push_char(c) }
+  }
+
+  rest
+}

@@ -120,13 +120,15 @@ pub fn parse(text: Str) -> Dish {
 // Returns the lines that are neither blank nor comments, each with its number.
 fn numbered_lines(text: Str) -> List<(Int, Text)> {
   var lines = List<(Int, Text)>()
-  for index, line in text.replace("\r\n", "\n").replace("\r", "\n").lines() {
-    for c in line.chars {
+  for index, written in text.replace("\r\n", "\n").replace("\r", "\n").lines() {
+    for c in written.chars {
       if invisible.is_refused(c) {
         fail Mistake { line: index + 1, problem: :refused_character(c) }
       }
     }
 
+    // Lines are split first, or dropping a character could join a CR and an LF into one line end.
+    line = invisible.without_dropped(written)
     content = unicode.trim(line)
     if not content.is_empty() and not is_comment(content) { lines.push((index + 1, line)) }
   }
