@@ -105,6 +105,21 @@ test "a line separator or a control character is refused, before any other mista
   })
 }
 
+test "a pasted dish is drawn as it looks, with its emoji as the outline has them" with scenarios {
+  with_tool(() => {
+    groups = "Dish: Ramen\nBroth: pick 1\n  Shoyu\n  Miso\nToppings: pick any\n"
+    options = "  \u{202a}Corn\u{202c}\u{200b}\n  Hot 🌶\u{fe0f}\n"
+    rules = "\u{200b}Corn needs Mi\u{ad}so\nHot 🌶 excludes Shoyu\n"
+    write_file("ramen.dish", "\u{feff}{groups}{options}{rules}")
+    expect run_command("ramen.dish -o ramen.svg") == CommandResult {}
+
+    typed = "{groups}  Corn\n  Hot 🌶\u{fe0f}\nCorn needs Miso\nHot 🌶\u{fe0f} excludes Shoyu\n"
+    svg = run_command("", input: typed).stdout
+    expect read_file("ramen.svg") == svg
+    expect svg.contains(">Hot 🌶\u{fe0f}<") and svg.contains(">Hot 🌶\u{fe0f} excludes Shoyu<")
+  })
+}
+
 test "however the dish is given, its file is never replaced by the diagram" with scenarios {
   file = each("", "-", "soup.dish", "./soup.dish")
   out = each("-o soup.dish", "--out ./soup.dish")

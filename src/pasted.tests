@@ -188,3 +188,18 @@ test "adding dropped characters anywhere in its lines never changes a file" (
 test "a dropped character between a CR and an LF is a blank line" {
   expect reading_of("Dish: D\r\u{200b}\nEgg") is :refused(3, _)
 }
+
+test "a line with only a joiner or a selector isn't an option" {
+  dish = parse("Dish: D\nToppings: pick 1\n  Corn\n  \u{200d} \u{fe0f}\n")
+  expect verdicts(dish) == [:unavoidable]
+}
+
+test "a joiner or a selector doesn't make a name differ" {
+  chili = "{ramen}  Hot 🌶\u{fe0f}\n"
+  expect parse("{chili}Hot 🌶 needs Miso").rules[0].subject == 3
+  expect reading_of("{chili}  Hot 🌶") == :refused(8, "\"Hot 🌶\" is already listed here")
+  expect reading_of("{chili}Sides: pick any\n  Hot 🌶\nHot 🌶 needs Miso") == :refused(
+    10,
+    "several options are called \"Hot 🌶\", so say which, as in \"Toppings > Hot 🌶\u{fe0f}\"",
+  )
+}
