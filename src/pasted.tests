@@ -3,7 +3,7 @@ import random
 import unicode
 import ./analysis { analyze }
 import ./diagram
-import ./dish { Dish }
+import ./dish { Dish, Group, Option }
 import ./model
 import ./outline
 import ./parse { parse }
@@ -24,6 +24,8 @@ const dropped_ranges = [
   (0x2066, 0x2069),
   (0xfeff, 0xfeff),
 ]
+
+const kept_ranges = [(0x200c, 0x200d), (0xfe00, 0xfe0f)]
 
 fn chars_in(ranges: [(Int, Int)]) -> List<Char> {
   var chars = List<Char>()
@@ -46,6 +48,24 @@ type Reading = accepted(Dish) | refused(line: Int, message: Text)
 fn reading_of(text: Str) -> Reading {
   dish = parse(text) catch mistake { return :refused(mistake.line, mistake.problem.message()) }
   :accepted(dish)
+}
+
+// Leaves out of the names, or the message, all that can't be seen.
+fn as_seen(take reading: Reading) -> Reading {
+  match take reading {
+    :refused(line, message) => :refused(line, seen(message).replace(" ", ""))
+    :accepted(dish) => :accepted(Dish {
+      name: seen(dish.name),
+      options: dish.options.map(option => Option { ..option, name: seen(option.name) }),
+      groups: dish.groups.map(group => Group { ..group, name: seen(group.name) }),
+      rules: dish.rules,
+    })
+  }
+}
+
+fn seen(take text: Text) -> Text {
+  for c in chars_in(kept_ranges) { text = text.replace("{c}", "") }
+  text.words().list().join(" ")
 }
 
 fn any_dish(seed: u32) -> Dish {
@@ -202,4 +222,53 @@ test "a joiner or a selector doesn't make a name differ" {
     10,
     "several options are called \"Hot 🌶\", so say which, as in \"Toppings > Hot 🌶\u{fe0f}\"",
   )
+}
+
+test "adding kept characters anywhere only changes how names are spelled" (seed: u32, style: u32) {
+  var rng = random.new(style)
+  whole = lines_of(any_dish(seed), style)
+  for lines in [whole, perhaps_damaged(whole, edit rng)] {
+    pasted = sprinkled(lines, chars_in(kept_ranges), edit rng)
+    expect as_seen(reading_of(pasted.join("\n"))) == as_seen(reading_of(lines.join("\n")))
+  }
+}
+
+test "names keep their kept characters" (seed: u32, style: u32) {
+  var rng = random.new(style), dish = model.wordy_dish(seed)
+  kept = chars_in(kept_ranges)
+  insert_anywhere(edit dish.name, kept[rng.below(kept.size)], edit rng)
+  for edit group in dish.groups {
+    insert_anywhere(edit group.name, kept[rng.below(kept.size)], edit rng)
+  }
+
+  for edit option in dish.options {
+    insert_anywhere(edit option.name, kept[rng.below(kept.size)], edit rng)
+  }
+
+  expect parse(outline.text_of(dish, style)) == dish
+}
+
+test "a kept character in an indent is no part of the name, unless it touches the name" {
+  dish = parse("Dish: D\nG: pick 1\n\u{200d}  a\n \u{fe0f} \u{200d}b")
+  expect dish.options.map(option => option.name) == ["a", "\u{200d}b"]
+}
+
+test "a name of only kept characters is missing" {
+  expect reading_of("Dish: \u{fe0f}\nG: pick 1\n a") == reading_of("Dish:\nG: pick 1\n a")
+  expect reading_of("Dish: D\n\u{200c}: pick 1\n a") == :refused(2, "a name is missing")
+  expect reading_of("{ramen}Corn needs \u{200d}") == reading_of("{ramen}Corn needs")
+}
+
+test "every other character stays in a name, and makes it differ" {
+  listed = Set.of(chars_in(refused_ranges) + chars_in(dropped_ranges) + chars_in(kept_ranges))
+  for c in chars_in([(0, 0x10ffff)]) {
+    if listed.has(c) or c is '\n' | '\r' | '>' { continue }
+    name = parse("Dish: D\nG: pick 1\n ab\n a{c}b").options[1].name
+    expect name == if c.is_space() { "a b" } else { "a{c}b" }
+  }
+}
+
+test "letters of different alphabets differ, even if they look alike" {
+  expect reading_of("{ramen}C\u{43e}rn needs Miso")
+    == :refused(7, "no option is called \"C\u{43e}rn\"")
 }
