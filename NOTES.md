@@ -47,4 +47,6 @@
 - Only the first mistake in a file is reported, and mistakes in the outline come before those in rules.
 - A file that isn't UTF-8 is refused as that, whatever control characters its bytes might stand for.
 - A CR and an LF with only dropped characters between them end two lines, as an editor shows them.
+- The kept characters (U+200C, U+200D and U+FE00–FE0F) are also passed over in an indent, around a
+  comment's `#`, and in the format's own words and numbers. A name with nothing else is missing.
 - `--out` is refused if it's the dish's file, or has the same bytes, even if the dish is piped in.

@@ -42,6 +42,10 @@ be seen:
 |-|-|
 | U+2028, U+2029, and the control characters (U+0000–001F, U+007F–009F) but tab, LF and CR | The file is refused, even for one in a comment. The first is reported with its line, before any other mistake. |
 | U+00AD, U+061C, U+200B, U+200E, U+200F, U+202A–202E, U+2060, U+2066–2069 and U+FEFF | They're dropped, so the dish is read and drawn as if they weren't there. |
+| U+200C, U+200D and U+FE00–FE0F, which emoji and some scripts need | A name is drawn with them, as the outline has it, but names that differ only by them are the same name. A line with nothing else but white space is blank. |
+
+Any other character counts, even if it can't be seen. So letters of different alphabets that look
+alike still differ: "Corn" with a Cyrillic "о" isn't "Corn" with a Latin one.
 
 ## Reading the diagram
 
@@ -85,6 +89,7 @@ The proofs stop there. They would allow every file to be refused, "undecided" fo
 every rule in violet. They don't rule out a crash either: indexes and arithmetic are checked at run
 time. The rest is only tested, on examples and on random dishes of up to 30 options:
 - **Reading.** A dish that's written out, in any of the format's styles, reads back as the same dish.
+  Line ends and invisible characters, put anywhere in such files, do just what "Writing a dish" says.
 - **Solving.** Against a model that tries every order, small dishes are settled, no reason names a
   group that it could spare, and no further reason is left out.
 - **The picture.** Following its lines from box to box gives back the dish, with its limits, its

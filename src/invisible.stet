@@ -18,7 +18,21 @@ fn is_dropped(c: Char) -> Bool {
   }
 }
 
+// Emoji and some scripts need these joiners and selectors, so they're drawn, but never compared.
+pub fn is_kept(c: Char) -> Bool { c is '\u{200c}' | '\u{200d}' | '\u{fe00}'..='\u{fe0f}' }
+
+pub fn has_kept(text: Str) -> Bool {
+  if text.bytes.is_ascii() { return false }  // This is much quicker than decoding it.
+  for c in text.chars {
+    if is_kept(c) { return true }
+  }
+
+  false
+}
+
 pub fn without_dropped(text: Str) -> Text { without(text, is_dropped) }
+
+pub fn without_kept(text: Str) -> Text { without(text, is_kept) }
 
 fn without(text: Str, is_unwanted: fn(Char) -> Bool) -> Text {
   var rest = ""

@@ -1,6 +1,7 @@
 // Tells apart options and groups that share a name, by a path such as "Noodle > Size > Large".
 import unicode
 import ./dish { Dish }
+import ./invisible
 
 pub type Names { options: Directory, groups: Directory }
 
@@ -12,17 +13,25 @@ type Directory { paths: List<List<Text>> = [], by_name: Map<Text, List<Size>> = 
 
 pub spec fn Names.option_count(self) -> Int { @options.paths.size }
 
+// Two names are the same if they have the same key. A name that can't be seen has an empty one.
+pub fn key_of(name: Str) -> Text {
+  if not invisible.has_kept(name) { return unicode.name_key(name) }
+
+  // A name has one space between words, but taking out a joiner that stood alone would leave two.
+  unicode.name_key(unicode.words(invisible.without_kept(name)).join(" "))
+}
+
 fn Directory.add(edit self, take path: List<Text>) {
   claim @paths.size == old @paths.size + 1
 
-  @by_name.get_or_insert(unicode.name_key(path[path.size - 1]), []).push(@paths.size)
+  @by_name.get_or_insert(key_of(path[path.size - 1]), []).push(@paths.size)
   @paths.push(path)
 }
 
 fn Directory.label(self, index: Size) -> Text {
   path = @paths[index]
   name = path[path.size - 1]
-  is_shared = @by_name.get(unicode.name_key(name)) is some(namesakes) and namesakes.size > 1
+  is_shared = @by_name.get(key_of(name)) is some(namesakes) and namesakes.size > 1
   if is_shared { path.join(" > ") } else { name }
 }
 
@@ -56,7 +65,7 @@ pub fn Names.group(self, group: Size) -> Text { @groups.label(group) }
 pub fn Names.matches(self, reference: Str) -> List<Size> {
   claim every option in result { option < @option_count() }
 
-  keys = reference.split('>').map(unicode.name_key)
+  keys = reference.split('>').map(key_of)
   namesakes = @options.by_name.get(keys[keys.size - 1]) else return []
   found = namesakes.filter(option => follows(@options.paths[option], keys))
   exact = found.filter(option => @options.paths[option].size == keys.size)
@@ -67,7 +76,7 @@ pub fn Names.matches(self, reference: Str) -> List<Size> {
 fn follows(path: [Text], keys: [Text]) -> Bool {
   var passed = 0
   for name in path {
-    if passed < keys.size and unicode.name_key(name) == keys[passed] { passed += 1 }
+    if passed < keys.size and key_of(name) == keys[passed] { passed += 1 }
   }
 
   passed == keys.size

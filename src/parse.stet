@@ -4,7 +4,7 @@ import ./dish {
   Dish, Group, Option, Rule, RuleKind, has_enough_options, is_consistent, is_tree, links_two,
 }
 import ./invisible
-import ./names { Names }
+import ./names { Names, key_of }
 
 pub data Mistake { line: Int, problem: Problem }
 
@@ -129,7 +129,7 @@ fn numbered_lines(text: Str) -> List<(Int, Text)> {
 
     // Lines are split first, or dropping a character could join a CR and an LF into one line end.
     line = invisible.without_dropped(written)
-    content = unicode.trim(line)
+    content = unicode.trim(invisible.without_kept(line))
     if not content.is_empty() and not is_comment(content) { lines.push((index + 1, line)) }
   }
 
@@ -144,7 +144,7 @@ fn is_comment(content: Str) -> Bool {
 fn dish_name(title: Str) -> Text? {
   (label, rest) = title.cut(':')
   name = tidy(try rest)
-  if unicode.name_key(label) == "dish" and not name.is_empty() { name } else { none }
+  if key_of(label) == "dish" and not key_of(name).is_empty() { name } else { none }
 }
 
 // Leaves one space between words, and none around them.
@@ -154,7 +154,7 @@ fn Outline.add(edit self, line: Int, content: Str) {
   proved require @is_sound()
   claim if succeeds { @is_sound() }
 
-  (indent, rest) = unicode.split_prefix_where(content, c => c.is_space())
+  (indent, rest) = split_indent(content)
   while @levels.size > 1 and not is_deeper(indent, @levels[@levels.size - 1].indent) {
     invariant @is_sound()
 
@@ -166,9 +166,10 @@ fn Outline.add(edit self, line: Int, content: Str) {
   parent.child_indent = indent
 
   (name, limits) = split_heading(rest)
-  if name.is_empty() { fail Problem.no_name }
+  key = key_of(name)
+  if key.is_empty() { fail Problem.no_name }
   if name.has('>') { fail Problem.reserved_sign }
-  if not parent.child_names.add(unicode.name_key(name)) { fail Problem.repeated_name(name) }
+  if not parent.child_names.add(key) { fail Problem.repeated_name(name) }
 
   node = match (parent.node, limits) {
     (:group(group), none) => add_option(edit @dish, name, group)
@@ -179,6 +180,13 @@ fn Outline.add(edit self, line: Int, content: Str) {
   }
 
   @levels.push(Level { node, line, indent })
+}
+
+// Returns a line's indent, as it's seen, and the rest. A joiner that touches a name is part of it.
+fn split_indent(content: Str) -> (Text, Str) {
+  (lead, _) = unicode.split_prefix_where(content, c => c.is_space() or invisible.is_kept(c))
+  (indent, _) = unicode.split_suffix_where(lead, invisible.is_kept)
+  (invisible.without_kept(indent), content[indent.size..])
 }
 
 // Indents are compared as text, so that nothing depends on how wide a tab is.
@@ -207,7 +215,7 @@ fn Outline.close_level(edit self) {
 // Returns a line's name and, if it's a group's heading, the words after "pick".
 fn split_heading(content: Str) -> (Text, Text?) {
   if content.cut_last(':') is (name, some(rest)) {
-    lowered = tidy(rest).lower_ascii()
+    lowered = tidy(invisible.without_kept(rest)).lower_ascii()
     (keyword, limits) = lowered.cut(' ')
     if keyword == "pick" { return (tidy(name), copy (limits else "")) }
   }
@@ -247,7 +255,9 @@ fn parse_range(low: Str, high: Str) -> (Size, Size?)? {
 
 fn parse_count(digits: Str) -> Size? { Size.of(try digits.parse_digits(10)) }
 
-fn rule_kind(word: Str) -> RuleKind? { RuleKind.from_name(word.lower_ascii()) }
+fn rule_kind(word: Str) -> RuleKind? {
+  RuleKind.from_name(invisible.without_kept(word).lower_ascii())
+}
 
 fn is_rule(content: Str) -> Bool {
   // A path may pass through a group such as "Step 1: Pick a size", and then ">" follows the "pick".
@@ -258,9 +268,7 @@ fn is_rule(content: Str) -> Bool {
 fn parse_rule(content: Str, names: Names) -> Rule {
   claim if succeeds { links_two(result, names.option_count()) }
 
-  if not unicode.split_prefix_where(content, c => c.is_space()).0.is_empty() {
-    fail Problem.indented_rule
-  }
+  if not split_indent(content).0.is_empty() { fail Problem.indented_rule }
 
   words = unicode.words(content)
   (at, kind) = find_rule_word(words, names) else fail Problem.bad_rule
@@ -290,7 +298,7 @@ fn find_rule_word(words: [Str], names: Names) -> (Size, RuleKind)? {
 fn is_option(words: [Str], names: Names) -> Bool { not names.matches(words.join(" ")).is_empty() }
 
 fn find_option(name: Str, names: Names) -> Size {
-  if name.is_empty() { fail Problem.bad_rule }
+  if key_of(name).is_empty() { fail Problem.bad_rule }
   match names.matches(name) {
     [] => fail Problem.unknown_option(name)
     [option] => option
