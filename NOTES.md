@@ -1,17 +1,7 @@
 # Notes
 
 ## Open questions about the spec
-- **Are a group's "exact minimum and maximum picks" what staff wrote, or what the rules leave?** The
-  diagram shows both. The group's box has what was written, and its arc has the fewest and the most
-  picks in any valid order that offers the group.
-- **Is a nested option "secretly compulsory" if it's only forced once its parent is picked?** It's
-  marked, but in other words than an option that's in every order.
-- **Which rules are "responsible" when there are several causes?** Each reason has no rule to spare,
-  and reasons are added until removing all of their rules would cure the problem.
-- **What is a "modest size"?** No size is refused. The search has a limit on its steps, and what it
-  can't settle within that is undecided. That can happen to a small dish that calls for counting:
-  with 25 pairs of toppings that exclude each other, and a "None" that excludes them all, the most
-  picks are undecided. Settling those would take a stronger solver.
+None.
 
 ## Rules that must always hold
 1. An option is crossed out only when no valid order can contain it.
@@ -26,6 +16,14 @@
    within its lines, never changes its diagram or its message.
 
 ## Other rules that a user would notice
+- A group shows both what staff wrote and what the rules leave. Its box has what was written, and its
+  arc has the fewest and the most picks in any valid order that offers the group.
+- A nested option that's only forced once its parent is picked is marked, but in other words than an
+  option that's in every order.
+- If a problem has several causes, each reason has no rule to spare, and reasons are added until
+  removing all of their rules would cure it.
+- No size of dish is refused. The search has a limit on its steps, and what it can't settle within
+  that is undecided, even in a small dish that calls for counting. The owner wants no stronger solver.
 - If a dish has no valid order, every option is crossed out and none is unavoidable.
 - An option that a group's limits force or forbid alone is marked too, and no rule is blamed for it.
 - A rule that both forbids one option and forces another is red.

@@ -8,9 +8,12 @@ options that can never be ordered, marks those that are secretly compulsory, and
     tmp/menu-diagram --limit 15000 < examples/ramen.dish > tmp/hurried.svg
 
 `--limit` is the most steps to spend testing options and groups. The default settles a typical dish
-of a thousand options at once, and gives up on a hard one after a few seconds. The exit code is 0 if
-a diagram was made, whatever it shows, 1 for a mistake in the dish, 2 for a wrong argument or a file
-that can't be read, and 3 if the diagram can't be written.
+of a thousand options at once, and gives up on a hard one after a few seconds. A dish of about 50
+options can get "undecided" if it calls for counting: with 25 pairs of toppings that exclude each
+other, and a "None" that excludes them all, the most picks are undecided.
+
+The exit code is 0 if a diagram was made, whatever it shows, 1 for a mistake in the dish, 2 for a
+wrong argument or a file that can't be read, and 3 if the diagram can't be written.
 
 ## Writing a dish
 
