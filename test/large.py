@@ -43,6 +43,10 @@ assert not any("undecided" in name or "suspected" in name for name in counts if 
 counts = marks(random_dish(3000, 10000))
 assert counts["option undecided"] == 30000 and total(counts, "rule") == 10000, counts
 
+# It's the same when it's pasted, with lone CRs, and invisible characters between all of its own.
+pasted = "\r".join("\u200b\u200d".join(line) for line in random_dish(3000, 10000))
+assert marks([pasted]) == counts
+
 # A chain of rules spoils a whole dish, so one reason with all of them is every option's.
 lines = ["Base: pick 1", " o0", "G: pick any"] + [f" o{at}" for at in range(1, 30000)]
 lines += [f"o{at} needs o{at + 1}" for at in range(9999)] + ["o9999 excludes o0"]
