@@ -10,10 +10,14 @@ None.
 4. The numbers on a group's arc are the fewest and the most picks that a customer can really make.
 5. When the search gives up, the diagram says "undecided". It never guesses, and an option with no
    mark can really be both taken and left.
-6. Every option and every rule is drawn, and no box or link hides another.
+6. Every option and every rule is drawn, and no box, link or label hides another.
 7. No rule is silently lost because of the way the line before it ends.
 8. Changing all of a file's line ends to LF, to CRLF or to CR, or adding dropped characters anywhere
    within its lines, never changes its diagram or its message.
+9. A rule allows exactly the orders that README.md's table of rules says.
+10. Writing an "and" or `excludes` list out as separate rules changes no mark and no arc, where the
+    search settles both.
+11. A dish that was accepted before rules could have lists still gives the same diagram.
 
 ## Other rules that a user would notice
 - A group shows both what staff wrote and what the rules leave. Its box has what was written, and its
@@ -34,13 +38,23 @@ None.
   they run out, the finding says so, and rules that may or may not be needed are violet instead of
   red or amber.
 - Rules are numbered from 1 in the order of the file. They may stand anywhere after the dish's name.
-- A rule links two different options. It can't name a group, or say "or".
+- A list is split by its names alone. A split counts towards "two ways" even if it mixes "and" with
+  "or", or has a name that needs a path. So does an item that's both an option and `any GROUP`.
+- A list with nothing before or after a separator is refused with "a name is missing".
+- A rule that reaches only one option, as `Dip needs Egg or Egg` does, isn't labelled "or".
+- The list of rules gives each item once, in the order written, with commas and a last "and" or "or".
+  After `excludes` that's always "and".
+- A reason has a phrase for each branch to blame. One with more than eight causes gives each rule's
+  number once, with the options of its branches unless all of them are to blame.
+- A link's number, and its "or", stand between the left option and the nearest branch on one side.
 - A group that asks for more picks than it has options is a mistake. A maximum that's too high isn't.
 - The options of a group need different names, and so do groups that are side by side. No group's or
   option's name may contain `>`, and no option's may have the word "needs" or "excludes".
 - A path may leave out steps. If it's the whole path of one option, it means that option.
 - A path may pass through a group such as "Dietary needs" or "Step 1: Pick a size". A rule that could
-  then be read in two ways is refused.
+  then be read in two ways is refused, but a reading with one option on each side comes before a list.
+- If a group is called "Sides: Pick 2", then `Dip needs any Sides: Pick 2` is a rule, unless options
+  are indented below it. Then it's a group's heading.
 - A line that begins with `#` and a digit, such as "#1 Combo", isn't a comment.
 - Only the first mistake in a file is reported, and mistakes in the outline come before those in rules.
 - A file that isn't UTF-8 is refused as that, whatever control characters its bytes might stand for.
