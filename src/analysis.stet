@@ -11,7 +11,7 @@ import ./search { Searcher }
 import ./verdict { Verdict, is_true_of, judge }
 
 // `why` is none if the option is free or undecided. If the dish can't be ordered, all of its
-// options share one, which may name every rule.
+// options share one, which may name every clause.
 pub data Finding { verdict: Verdict, why: Frozen<Explanation>? = none }
 
 pub data Span { fewest: Extreme, most: Extreme }
@@ -30,7 +30,7 @@ pub spec fn bears_out(order: [Bool], verdict: Verdict, dish: Dish, option: Size)
   }
 }
 
-// Whether the verdict would still stand if these were the dish's only rules and limits.
+// Whether the verdict would still stand if these were the dish's only clauses and limits.
 pub spec fn is_enough(causes: [Cause], verdict: Verdict, dish: Dish, option: Size) -> Bool {
   if option >= dish.options.size or dish.options[option].group >= dish.groups.size { return false }
   (every cause in causes { is_part_of(cause, dish) }) and every order: List<Bool> {
@@ -38,11 +38,16 @@ pub spec fn is_enough(causes: [Cause], verdict: Verdict, dish: Dish, option: Siz
   }
 }
 
-// Whether dropping any one of the reason's rules would let an order escape the verdict. If the dish
-// can't be ordered at all, that's the problem to explain, so any order counts.
-pub spec fn has_no_spare_rule(reason: [Cause], verdict: Verdict, dish: Dish, option: Size) -> Bool {
+// Whether dropping any one of the reason's clauses would let an order escape the verdict. If the
+// dish can't be ordered at all, that's the problem to explain, so any order counts.
+pub spec fn has_no_spare_clause(
+  reason: [Cause],
+  verdict: Verdict,
+  dish: Dish,
+  option: Size,
+) -> Bool {
   every cause in reason {
-    if cause is :rule(_) {
+    if cause is :clause(_) {
       any order: List<Bool> {
         is_valid_without(order, dish, reason, cause)
           and (not bears_out(order, verdict, dish, option) or cannot_be_ordered(dish))
@@ -58,10 +63,10 @@ pub spec fn cannot_be_ordered(dish: Dish) -> Bool {
 pub spec fn is_explained(finding: Finding, dish: Dish, option: Size) -> Bool {
   why = finding.why else return finding.verdict is :free | :undecided
   why.reasons.size > 0
-    and not (why.is_complete and why.has_spare_rules)
+    and not (why.is_complete and why.has_spare_clauses)
     and every index, reason in why.reasons {
       is_enough(reason, finding.verdict, dish, option)
-        and if why.is_firm(index) { has_no_spare_rule(reason, finding.verdict, dish, option) }
+        and if why.is_firm(index) { has_no_spare_clause(reason, finding.verdict, dish, option) }
     }
 }
 
@@ -210,7 +215,7 @@ fn explain_verdict(edit searcher: Searcher, dish: Dish, option: Size, verdict: V
 
   why = explain(edit searcher, dish, question)
   prove every index, reason in why.reasons {
-    if why.is_firm(index) { has_no_spare_rule(reason, verdict, dish, option) }
+    if why.is_firm(index) { has_no_spare_clause(reason, verdict, dish, option) }
   }
 
   Finding { verdict, why: Frozen.of(why) }

@@ -4,7 +4,7 @@ import ./analysis { Analysis }
 import ./dish { Dish, is_consistent }
 import ./draw_links { draw_links }
 import ./draw_tree { draw_tree }
-import ./marks { blame_rules }
+import ./marks { blame_clauses }
 import ./names { Names }
 import ./panels { draw_panels }
 import ./report { report }
@@ -19,7 +19,7 @@ pub fn draw(dish: Dish, analysis: Analysis) -> Text {
 
   tree = lay_out(dish)
   routes = route_rules(dish, tree)
-  blames = blame_rules(dish.rules.size, analysis)
+  blames = blame_clauses(dish.clauses.size, analysis)
   names = Names.new(dish)
   panels = draw_panels(dish, names, report(dish, names, analysis), blames, room: tree.width)
 

@@ -98,7 +98,7 @@ test "the picture agrees with trying every order" (seed: u32) {
   }
 
   // The red rules alone are enough to cross out the same options.
-  red = highlighted(svg, "forbids").map(number => Cause.rule(Size(number - 1)))
+  red = highlighted(svg, "forbids").map(number => Cause.clause(Size(number - 1)))
   all_groups = List.filled_by(dish.groups.size, at => Cause.group(at))
   expect model.true_verdicts(model.relaxed(dish, red + all_groups)).map(v => v == :impossible)
     == verdicts.map(v => v == :impossible)
@@ -250,9 +250,9 @@ test "a rule that may be spare is violet, unless another option's reason needs i
   dish = parse("Dish: D\nG: pick any\n a\n b\na needs b\na excludes b\nb needs a")
   var analysis = analyze(dish, 10_000_000)
   why = Explanation {
-    reasons: [[:rule(0), :rule(1), :rule(2)]],
+    reasons: [[:clause(0), :clause(1), :clause(2)]],
     is_complete: false,
-    has_spare_rules: true,
+    has_spare_clauses: true,
   }
 
   analysis.findings[0] = Finding { verdict: :impossible, why: Frozen.of(why) }

@@ -7,6 +7,7 @@ pub data Dish {
   options: List<Option> = [],
   groups: List<Group> = [],
   rules: List<Rule> = [],
+  clauses: List<Clause> = [],  // `add_rule` keeps these in step with the rules.
 }
 
 pub data Option { name: Text, group: Size }
@@ -21,6 +22,10 @@ pub data Group {
 
 pub type RuleKind = needs | excludes
 pub data Rule { subject: Size, kind: RuleKind, target: Size }
+
+// A part of a rule that's solved and blamed by itself. An order with the subject needs at least one
+// of the targets, or excludes them all.
+pub data Clause { rule: Size, subject: Size, kind: RuleKind, targets: List<Size> }
 
 // Whether the dish's options, groups, owners and rules agree with each other.
 pub spec fn is_consistent(dish: Dish) -> Bool {
@@ -48,6 +53,17 @@ pub spec fn has_enough_options(group: Group) -> Bool { group.options.size >= max
 
 pub spec fn links_two(rule: Rule, option_count: Int) -> Bool {
   rule.subject < option_count and rule.target < option_count and rule.subject != rule.target
+}
+
+pub fn Dish.add_rule(edit self, take rule: Rule) {
+  @clauses.push(Clause {
+    rule: @rules.size,
+    subject: rule.subject,
+    kind: rule.kind,
+    targets: [rule.target],
+  })
+
+  @rules.push(rule)
 }
 
 // Returns the option that `option` is nested in.

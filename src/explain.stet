@@ -1,4 +1,4 @@
-// Finds the rules and group limits that are to blame when no valid order answers a question.
+// Finds the clauses and group limits that are to blame when no valid order answers a question.
 import ./dish { Dish }
 import ./limit { Limit, meets_all }
 import ./orders {
@@ -6,12 +6,12 @@ import ./orders {
 }
 import ./search { Searcher }
 
-// Each reason is enough by itself, and no two share a rule. If the explanation is complete, no
-// reason has a cause to spare, and no other rules make a further reason.
+// Each reason is enough by itself, and no two share a clause. If the explanation is complete, no
+// reason has a cause to spare, and no other clauses make a further reason.
 pub data Explanation {
   reasons: List<List<Cause>>,
   is_complete: Bool,
-  has_spare_rules: Bool = false,  // The last reason may have rules that play no part.
+  has_spare_clauses: Bool = false,  // The last reason may have clauses that play no part.
 }
 
 pub spec fn rules_out(causes: [Cause], dish: Dish, question: [Limit]) -> Bool {
@@ -20,15 +20,15 @@ pub spec fn rules_out(causes: [Cause], dish: Dish, question: [Limit]) -> Bool {
   }
 }
 
-// Whether the reason at this position is said to have no rule to spare.
+// Whether the reason at this position is said to have no clause to spare.
 pub spec fn Explanation.is_firm(self, index: Int) -> Bool {
-  not @has_spare_rules or index < @reasons.size - 1
+  not @has_spare_clauses or index < @reasons.size - 1
 }
 
-// Whether dropping any one of the reason's rules would let an order answer the question.
-pub spec fn needs_every_rule(reason: [Cause], dish: Dish, question: [Limit]) -> Bool {
+// Whether dropping any one of the reason's clauses would let an order answer the question.
+pub spec fn needs_every_clause(reason: [Cause], dish: Dish, question: [Limit]) -> Bool {
   every cause in reason {
-    if cause is :rule(_) {
+    if cause is :clause(_) {
       any order: List<Bool> {
         is_valid_without(order, dish, reason, cause) and meets_all(order, question)
       }
@@ -46,34 +46,34 @@ pub fn explain(edit searcher: Searcher, dish: Dish, question: [Limit]) -> Explan
   }
 
   claim not result.reasons.is_empty()
-  claim not (result.is_complete and result.has_spare_rules)
+  claim not (result.is_complete and result.has_spare_clauses)
   claim every reason in result.reasons { rules_out(reason, dish, question) }
   claim every reason in result.reasons {
     every cause in reason { is_part_of(cause, dish) }
   }
 
   claim every index, reason in result.reasons {
-    if result.is_firm(index) { needs_every_rule(reason, dish, question) }
+    if result.is_firm(index) { needs_every_clause(reason, dish, question) }
   }
 
   all_groups = List.filled_by(dish.groups.size, at => Cause.group(at))
-  var suspects = List.filled_by(dish.rules.size, at => Cause.rule(at))
+  var suspects = List.filled_by(dish.clauses.size, at => Cause.clause(at))
   var explanation = Explanation { reasons: [], is_complete: true }
   loop {
-    // The rules that no reason has yet are still enough to make another.
+    // The clauses that no reason has yet are still enough to make another.
     invariant rules_out(suspects + all_groups, dish, question)
     invariant every cause in suspects + all_groups { is_part_of(cause, dish) }
 
-    // Rules are cleared first, so that none is blamed for what the groups' limits do alone.
-    (rules, has_least_rules) = shrink(edit searcher, dish, question, suspects, all_groups)
-    (groups, has_least_groups) = shrink(edit searcher, dish, question, all_groups, rules)
-    prove if has_least_rules { needs_every_rule(rules + groups, dish, question) }
-    explanation.reasons.push(rules + groups)
-    explanation.is_complete = has_least_rules and has_least_groups
-    explanation.has_spare_rules = not has_least_rules
-    if rules.is_empty() or not explanation.is_complete { return explanation }
+    // Clauses are cleared first, so that none is blamed for what the groups' limits do alone.
+    (clauses, has_least_clauses) = shrink(edit searcher, dish, question, suspects, all_groups)
+    (groups, has_least_groups) = shrink(edit searcher, dish, question, all_groups, clauses)
+    prove if has_least_clauses { needs_every_clause(clauses + groups, dish, question) }
+    explanation.reasons.push(clauses + groups)
+    explanation.is_complete = has_least_clauses and has_least_groups
+    explanation.has_spare_clauses = not has_least_clauses
+    if clauses.is_empty() or not explanation.is_complete { return explanation }
 
-    suspects.retain(rule => not rules.has(rule))
+    suspects.retain(clause => not clauses.has(clause))
     match find_order_under(edit searcher, dish, copy suspects + copy all_groups, question) {
       :found(_) => return explanation
       :gave_up => return Explanation { ..explanation, is_complete: false }

@@ -28,8 +28,8 @@ const ramen = """
 
 test "only the rules and limits that matter are blamed" {
   expect explained(parse(ramen), including(2))
-    == Explanation { reasons: [[:rule(0), :rule(2), :group(0)]], is_complete: true }
-  expect explained(parse(ramen), without(3)).reasons == [[:rule(3), :rule(4), :group(0)]]
+    == Explanation { reasons: [[:clause(0), :clause(2), :group(0)]], is_complete: true }
+  expect explained(parse(ramen), without(3)).reasons == [[:clause(3), :clause(4), :group(0)]]
 }
 
 test "no rule is blamed for what a group's limits do alone" {
@@ -39,7 +39,7 @@ test "no rule is blamed for what a group's limits do alone" {
 test "separate reasons are all given" {
   dish = parse("{ramen}\nTruffle needs Egg\nEgg excludes Truffle")
   expect explained(dish, including(2)).reasons
-    == [[:rule(6), :rule(7)], [:rule(0), :rule(2), :group(0)]]
+    == [[:clause(6), :clause(7)], [:clause(0), :clause(2), :group(0)]]
 }
 
 test "an explanation that ran out of steps says so" {
@@ -48,14 +48,14 @@ test "an explanation that ran out of steps says so" {
 
 test "a rule that plays no part is only kept with a warning" (steps: u16) {
   explanation = explained(parse(ramen), including(2), steps / 8)
-  rules = explanation.reasons[0].filter(cause => cause is :rule(_))
-  expect explanation.has_spare_rules or rules == [:rule(0), :rule(2)]
+  rules = explanation.reasons[0].filter(cause => cause is :clause(_))
+  expect explanation.has_spare_clauses or rules == [:clause(0), :clause(2)]
 }
 
 test "each reason is enough, has nothing to spare, and no further one is left" (seed: u32) {
   dish = model.random_dish(seed, max_options: 7)
   all_groups = List.filled_by(dish.groups.size, at => Cause.group(at))
-  all_rules = List.filled_by(dish.rules.size, at => Cause.rule(at))
+  all_rules = List.filled_by(dish.rules.size, at => Cause.clause(at))
   for option in 0..dish.options.size {
     for is_picked in [true, false] {
       if can_order(dish, all_rules + all_groups, option, is_picked) { continue }

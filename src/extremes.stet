@@ -153,7 +153,10 @@ fn take_cluster(edit options: List<Size>, labels: [Size]) -> List<Size> {
 // the search down.
 fn cluster_labels(dish: Dish, group: Group) -> List<Size> {
   var links = UnionFind.new()
-  for rule in dish.rules { _ = links.union(rule.subject, rule.target) }
+  for clause in dish.clauses {
+    for target in clause.targets { _ = links.union(clause.subject, target) }
+  }
+
   for other in dish.groups {
     if other == group { continue }
     for option in other.options { _ = links.union(option, other.owner else other.options[0]) }

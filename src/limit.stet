@@ -1,4 +1,4 @@
-// The one kind of constraint that the search knows. Groups, rules and questions all become limits.
+// The one kind of constraint that the search knows. Groups, clauses and questions become limits.
 //
 // An order is a list with a Bool for each option, which is true if it's picked.
 

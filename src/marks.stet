@@ -1,5 +1,5 @@
-// How each verdict is shown, on its option and on the rules that are to blame for it.
-import ./analysis { Analysis, Finding, bears_out, has_no_spare_rule, is_enough }
+// How each verdict is shown, on its option and on the clauses that are to blame for it.
+import ./analysis { Analysis, Finding, bears_out, has_no_spare_clause, is_enough }
 import ./dish { Dish }
 import ./orders { Cause, is_nested, is_within_limits, obeys }
 import ./verdict { Verdict }
@@ -22,7 +22,7 @@ table blame_for(verdict: Verdict) -> Blame {
   :free or :undecided      => :innocent
 }
 
-// The highlight that the rules in a reason call for.
+// The highlight that the clauses in a reason call for.
 spec fn due(verdict: Verdict, is_firm: Bool) -> Blame {
   match verdict {
     _ if not is_firm => :suspected
@@ -32,24 +32,24 @@ spec fn due(verdict: Verdict, is_firm: Bool) -> Blame {
   }
 }
 
-// Whether one of the finding's reasons has the rule, and calls for this highlight.
-spec fn calls_for(finding: Finding, rule: Size, blame: Blame) -> Bool {
+// Whether one of the finding's reasons has the clause, and calls for this highlight.
+spec fn calls_for(finding: Finding, clause: Size, blame: Blame) -> Bool {
   why = finding.why else return false
   any index, reason in why.reasons {
-    reason.has(:rule(rule)) and due(finding.verdict, why.is_firm(index)) == blame
+    reason.has(:clause(clause)) and due(finding.verdict, why.is_firm(index)) == blame
   }
 }
 
 spec fn is_called_for(blames: [Blame], findings: [Finding]) -> Bool {
-  every rule, blame in blames {
-    blame == :innocent or any finding in findings { calls_for(finding, rule, blame) }
+  every clause, blame in blames {
+    blame == :innocent or any finding in findings { calls_for(finding, clause, blame) }
   }
 }
 
-// Whether each of the causes that's a rule is highlighted at least as seriously as `least`.
+// Whether each of the causes that's a clause is highlighted at least as seriously as `least`.
 spec fn covers(blames: [Blame], causes: [Cause], least: Blame) -> Bool {
   every cause in causes {
-    if cause is :rule(at) { at < blames.size and Int(blames[at]) >= Int(least) }
+    if cause is :clause(at) { at < blames.size and Int(blames[at]) >= Int(least) }
   }
 }
 
@@ -64,17 +64,17 @@ pub spec fn highlights(blames: [Blame], findings: [Finding]) -> Bool {
   is_called_for(blames, findings) and every finding in findings { shows(blames, finding) }
 }
 
-// Returns how to highlight each rule, which is by the most serious thing that it's blamed for.
-pub fn blame_rules(rule_count: Size, analysis: Analysis) -> List<Blame> {
-  claim result.size == rule_count and highlights(result, analysis.findings)
+// Returns how to highlight each clause, which is by the most serious thing that it's blamed for.
+pub fn blame_clauses(clause_count: Size, analysis: Analysis) -> List<Blame> {
+  claim result.size == clause_count and highlights(result, analysis.findings)
 
-  var blames = List.filled(rule_count, Blame.innocent)
+  var blames = List.filled(clause_count, Blame.innocent)
   for option, finding in analysis.findings {
     invariant every done in analysis.findings[..option] { shows(blames, done) }
 
     why = finding.why else continue
     for index, reason in why.reasons {
-      is_rough = why.has_spare_rules and index == why.reasons.size - 1
+      is_rough = why.has_spare_clauses and index == why.reasons.size - 1
       blame = if is_rough { Blame.suspected } else { blame_for(finding.verdict) }
       raise(edit blames, reason, blame)
     }
@@ -87,27 +87,27 @@ fn raise(edit blames: List<Blame>, reason: [Cause], blame: Blame) {
   claim blames.size == old blames.size and covers(blames, reason, blame)
   claim every at, now in blames {
     now == (old blames)[at]
-      or (now == blame and reason.has(:rule(at)) and Int(now) > Int((old blames)[at]))
+      or (now == blame and reason.has(:clause(at)) and Int(now) > Int((old blames)[at]))
   }
 
   for cause in reason {
-    if cause is :rule(at) and Int(blame) > Int(blames[at]) { blames[at] = blame }
+    if cause is :clause(at) and Int(blame) > Int(blames[at]) { blames[at] = blame }
   }
 }
 
 // The rest of this module says what the highlights mean to someone who reads the diagram.
 
-// Whether the order would be valid if the dish only had the rules that are highlighted at least as
-// seriously as `least`.
+// Whether the order would be valid if the dish only had the clauses that are highlighted at least
+// as seriously as `least`.
 spec fn obeys_highlighted(order: [Bool], dish: Dish, blames: [Blame], least: Blame) -> Bool {
   (every group in dish.groups { is_nested(order, group) and is_within_limits(order, group) })
-    and every at, rule in dish.rules {
-      if at < blames.size and Int(blames[at]) >= Int(least) { obeys(order, rule) }
+    and every at, clause in dish.clauses {
+      if at < blames.size and Int(blames[at]) >= Int(least) { obeys(order, clause) }
     }
 }
 
-// Deleting every rule that isn't highlighted would leave the option's mark true. If its reasons
-// weren't cut short, or one is firm, the violet rules could go too, and for a cross so could the
+// Deleting every clause that isn't highlighted would leave the option's mark true. If its reasons
+// weren't cut short, or one is firm, the violet clauses could go too, and for a cross so could the
 // amber ones.
 pub proof fn highlighted_rules_are_enough(
   dish: Dish,
@@ -134,40 +134,42 @@ pub proof fn highlighted_rules_are_enough(
     }
   }
 
-  // The option's first reason is enough by itself, and all of its rules are highlighted.
+  // The option's first reason is enough by itself, and all of its clauses are highlighted.
   prove if finding.why is some(why) {
     is_enough(why.reasons[0], finding.verdict, dish, option)
       and covers(blames, why.reasons[0], due(finding.verdict, why.is_firm(0)))
   }
 }
 
-// Whether the rule is one of a set that causes the option's mark, and wouldn't without it.
-spec fn is_to_blame(rule: Size, finding: Finding, dish: Dish, option: Size) -> Bool {
+// Whether the clause is one of a set that causes the option's mark, and wouldn't without it.
+spec fn is_to_blame(clause: Size, finding: Finding, dish: Dish, option: Size) -> Bool {
   why = finding.why else return false
   any reason in why.reasons {
-    reason.has(:rule(rule))
+    reason.has(:clause(clause))
       and is_enough(reason, finding.verdict, dish, option)
-      and has_no_spare_rule(reason, finding.verdict, dish, option)
+      and has_no_spare_clause(reason, finding.verdict, dish, option)
   }
 }
 
-// Staff are never sent to change a rule that plays no part.
+// Staff are never sent to change a clause that plays no part.
 pub proof fn red_and_amber_rules_are_needed(
   dish: Dish,
   analysis: Analysis,
   blames: [Blame],
-  rule: Size,
+  clause: Size,
 ) {
-  require analysis.describes(dish) and highlights(blames, analysis.findings) and rule < blames.size
-  claim if blames[rule] == :forbids {
+  require analysis.describes(dish)
+    and highlights(blames, analysis.findings)
+    and clause < blames.size
+  claim if blames[clause] == :forbids {
     any option, finding in analysis.findings {
-      finding.verdict == :impossible and is_to_blame(rule, finding, dish, option)
+      finding.verdict == :impossible and is_to_blame(clause, finding, dish, option)
     }
   }
 
-  claim if blames[rule] == :forces {
+  claim if blames[clause] == :forces {
     any option, finding in analysis.findings {
-      finding.verdict is :unavoidable | :implied and is_to_blame(rule, finding, dish, option)
+      finding.verdict is :unavoidable | :implied and is_to_blame(clause, finding, dish, option)
     }
   }
 }

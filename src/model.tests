@@ -12,7 +12,7 @@ pub fn random_dish(seed: u32, max_options: Int = 9) -> Dish {
   while dish.options.size < size { add_random_group(edit dish, edit rng, none, size) }
   for _ in 0..rng.below(size) {
     pair = rng.sample(List.filled_by(size, option => Size(option)), 2)
-    dish.rules.push(Rule {
+    dish.add_rule(Rule {
       subject: pair[0],
       kind: if rng.chance(0.5) { :needs } else { :excludes },
       target: pair[1],
@@ -109,7 +109,7 @@ pub fn true_extremes(dish: Dish) -> List<(Extreme, Extreme)> {
 pub fn relaxed(dish: Dish, causes: [Cause]) -> Dish {
   var loose = Dish { ..dish, rules: [] }
   for at, rule in dish.rules {
-    if causes.has(:rule(at)) { loose.rules.push(rule) }
+    if causes.has(:clause(at)) { loose.rules.push(rule) }
   }
 
   for at, group in dish.groups {

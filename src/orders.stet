@@ -1,5 +1,5 @@
 // What a valid order of a dish is, and how to ask the search for one.
-import ./dish { Dish, Group, Rule, is_consistent }
+import ./dish { Dish, Group, Clause, is_consistent }
 import ./limit { Condition, Limit, has, holds, meets, meets_all, picks }
 import ./search { Answer, Searcher }
 
@@ -19,16 +19,18 @@ pub spec fn is_within_limits(order: [Bool], group: Group) -> Bool {
   }
 }
 
-pub spec fn obeys(order: [Bool], rule: Rule) -> Bool {
-  match rule.kind {
-    :needs => not has(order, rule.subject) or has(order, rule.target)
-    :excludes => not (has(order, rule.subject) and has(order, rule.target))
+pub spec fn obeys(order: [Bool], clause: Clause) -> Bool {
+  if has(order, clause.subject) {
+    match clause.kind {
+      :needs => picks(order, clause.targets) > 0
+      :excludes => picks(order, clause.targets) == 0
+    }
   }
 }
 
 pub spec fn is_valid(order: [Bool], dish: Dish) -> Bool {
   (every group in dish.groups { is_nested(order, group) and is_within_limits(order, group) })
-    and every rule in dish.rules { obeys(order, rule) }
+    and every clause in dish.clauses { obeys(order, clause) }
 }
 
 // Validity goes by each group's list of options, and verdicts go by each option's own group. If
@@ -39,31 +41,31 @@ pub proof fn nothing_is_picked_without_its_parent(order: [Bool], dish: Dish, opt
   claim if dish.parent(option) is some(parent) { has(order, parent) }
 }
 
-// A rule or a group's limits, by its position in the dish.
-pub type Cause = rule(Size) | group(Size)
+// A clause or a group's limits, by its position in the dish.
+pub type Cause = clause(Size) | group(Size)
 
 pub spec fn is_part_of(cause: Cause, dish: Dish) -> Bool {
   match cause {
-    :rule(at) => at < dish.rules.size
+    :clause(at) => at < dish.clauses.size
     :group(at) => at < dish.groups.size
   }
 }
 
 pub spec fn respects(order: [Bool], dish: Dish, cause: Cause) -> Bool {
   match cause {
-    :rule(at) => at < dish.rules.size and obeys(order, dish.rules[at])
+    :clause(at) => at < dish.clauses.size and obeys(order, dish.clauses[at])
     :group(at) => at < dish.groups.size and is_within_limits(order, dish.groups[at])
   }
 }
 
-// Whether the order would be valid if `causes` were the dish's only rules and limits.
+// Whether the order would be valid if `causes` were the dish's only clauses and limits.
 pub spec fn is_valid_under(order: [Bool], dish: Dish, causes: [Cause]) -> Bool {
   (every group in dish.groups { is_nested(order, group) })
     and every cause in causes { respects(order, dish, cause) }
 }
 
 // Whether the order would be valid if the dish kept all of its groups' limits, but only those of
-// its rules that are in `causes` and aren't `dropped`.
+// its clauses that are in `causes` and aren't `dropped`.
 pub spec fn is_valid_without(order: [Bool], dish: Dish, causes: [Cause], dropped: Cause) -> Bool {
   (every group in dish.groups { is_nested(order, group) and is_within_limits(order, group) })
     and every cause in causes {
@@ -80,13 +82,13 @@ pub fn find_order(edit searcher: Searcher, dish: Dish, question: [Limit]) -> Ans
 
   if not searcher.spend(setup_steps(dish)) { return :gave_up }
   var limits = copy question
-  limits.append(dish.rules.map(rule_limit))
+  limits.append(dish.clauses.map(clause_limit))
   limits.append(dish.groups.map(group_limit))
   limits.append(dish.groups.map(nesting_limit))
   searcher.search(limits)
 }
 
-// Does the same, as if `causes` were the dish's only rules and limits.
+// Does the same, as if `causes` were the dish's only clauses and limits.
 pub fn find_order_under(
   edit searcher: Searcher,
   dish: Dish,
@@ -106,7 +108,7 @@ pub fn find_order_under(
   if not searcher.spend(setup_steps(dish)) { return :gave_up }
   var limits = copy question
   limits.append(causes.map(cause => match cause {
-    :rule(at) => rule_limit(dish.rules[at])
+    :clause(at) => clause_limit(dish.clauses[at])
     :group(at) => group_limit(dish.groups[at])
   }))
 
@@ -116,14 +118,14 @@ pub fn find_order_under(
 
 // Making a limit allocates, which takes about as long as ten steps of the search.
 fn setup_steps(dish: Dish) -> Int {
-  dish.options.size + 10 * (2 * dish.groups.size + dish.rules.size)
+  dish.options.size + 10 * (2 * dish.groups.size + dish.clauses.size)
 }
 
-fn rule_limit(rule: Rule) -> Limit {
-  claim every order: List<Bool> { meets(order, result) == obeys(order, rule) }
+fn clause_limit(clause: Clause) -> Limit {
+  claim every order: List<Bool> { meets(order, result) == obeys(order, clause) }
 
-  count = if rule.kind == :needs { 1 } else { 0 }
-  Limit { when: :picked(rule.subject), options: [rule.target], least: count, most: count }
+  (least, most) = if clause.kind == :needs { (1, clause.targets.size) } else { (0, 0) }
+  Limit { when: :picked(clause.subject), options: clause.targets, least, most }
 }
 
 fn group_limit(group: Group) -> Limit {

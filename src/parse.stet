@@ -111,7 +111,7 @@ pub fn parse(text: Str) -> Dish {
   names = Names.new(dish)
   for (line, content) in lines[1..] {
     if not is_rule(content) { continue }
-    dish.rules.push(parse_rule(content, names) catch problem { fail Mistake { line, problem } })
+    dish.add_rule(parse_rule(content, names) catch problem { fail Mistake { line, problem } })
   }
 
   dish

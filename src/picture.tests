@@ -43,8 +43,9 @@ pub fn dish_in(picture: Element) -> Dish {
     options.push(Option { name: name_of(option), group })
   }
 
-  rules = links_by_number(picture).map(link => read_link(link, boxes))
-  Dish { name: name_of(root), options, groups, rules }
+  var dish = Dish { name: name_of(root), options, groups }
+  for link in links_by_number(picture) { dish.add_rule(read_link(link, boxes)) }
+  dish
 }
 
 fn read_group(group: Element, root: Frame, boxes: [Frame]) -> Group {

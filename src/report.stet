@@ -93,7 +93,7 @@ fn explanation_text(finding: Finding, dish: Dish, names: Names) -> List<Text> {
 fn reason_text(reason: [Cause], dish: Dish, names: Names) -> Text {
   if reason.size <= max_spelled_out {
     return listed(reason.map(cause => match cause {
-      :rule(at) => "{rule_text(dish.rules[at], names)} (rule {at + 1})"
+      :clause(at) => "{rule_text(dish.rules[at], names)} (rule {at + 1})"
       :group(at) => "{names.group(at)} says “{dish.groups[at].limits_text()}”"
     }))
   }
@@ -101,7 +101,7 @@ fn reason_text(reason: [Cause], dish: Dish, names: Names) -> Text {
   var rules = List<Text>(), groups = List<Text>(), parts = List<Text>()
   for cause in reason {
     match cause {
-      :rule(at) => rules.push("{at + 1}")
+      :clause(at) => rules.push("{at + 1}")
       :group(at) => groups.push(names.group(at))
     }
   }

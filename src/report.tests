@@ -46,7 +46,7 @@ test "only a dish that was fully tested gets the all-clear" {
 
 test "further reasons are given, and so is a warning if there may be more" {
   dish = parse("Dish: D\nG: pick any\n a\n b\na needs b\nb needs a")
-  why = Explanation { reasons: [[:rule(0)], [:rule(1)]], is_complete: false }
+  why = Explanation { reasons: [[:clause(0)], [:clause(1)]], is_complete: false }
   sentences =
     explanation_text(Finding { verdict: :impossible, why: Frozen.of(why) }, dish, Names.new(dish))
   expect sentences[1] == "Also because b needs a (rule 2)."
@@ -83,7 +83,7 @@ fn causes_in(sentence: Str, dish: Dish) -> List<Cause> {
     }
   }
 
-  rules.map(number => Cause.rule(Size(number - 1))) + groups.map(at => Cause.group(at))
+  rules.map(number => Cause.clause(Size(number - 1))) + groups.map(at => Cause.group(at))
 }
 
 // Returns the options that a heading is about, and what it says of them.
