@@ -60,15 +60,23 @@ pub fn Names.option(self, option: Size) -> Text { @options.label(option) }
 
 pub fn Names.group(self, group: Size) -> Text { @groups.label(group) }
 
-// Returns the options that `reference` could mean. It may leave out steps of the path, but a whole
-// path always means just one option.
+// Returns the options that `reference` could mean.
 pub fn Names.matches(self, reference: Str) -> List<Size> {
   claim every option in result { option < @option_count() }
 
+  @options.matches(reference)
+}
+
+pub fn Names.group_matches(self, reference: Str) -> List<Size> { @groups.matches(reference) }
+
+// A reference may leave out steps of the path, but a whole path always means just one thing.
+fn Directory.matches(self, reference: Str) -> List<Size> {
+  claim every index in result { index < @paths.size }
+
   keys = reference.split('>').map(key_of)
-  namesakes = @options.by_name.get(keys[keys.size - 1]) else return []
-  found = namesakes.filter(option => follows(@options.paths[option], keys))
-  exact = found.filter(option => @options.paths[option].size == keys.size)
+  namesakes = @by_name.get(keys[keys.size - 1]) else return []
+  found = namesakes.filter(index => follows(@paths[index], keys))
+  exact = found.filter(index => @paths[index].size == keys.size)
   if exact.is_empty() { found } else { exact }
 }
 
