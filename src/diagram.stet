@@ -4,7 +4,7 @@ import ./analysis { Analysis }
 import ./dish { Dish, is_consistent }
 import ./draw_links { draw_links }
 import ./draw_tree { draw_tree }
-import ./marks { blame_clauses }
+import ./marks { blame_branches, blame_clauses, gravest }
 import ./names { Names }
 import ./panels { draw_panels }
 import ./report { report }
@@ -19,9 +19,10 @@ pub fn draw(dish: Dish, analysis: Analysis) -> Text {
 
   tree = lay_out(dish)
   routes = route_rules(dish, tree)
-  blames = blame_clauses(dish.clauses.size, analysis)
+  blames = blame_branches(dish, blame_clauses(dish.clauses.size, analysis))
   names = Names.new(dish)
-  panels = draw_panels(dish, names, report(dish, names, analysis), blames, room: tree.width)
+  entries = report(dish, names, analysis)
+  panels = draw_panels(dish, names, entries, blames.map(gravest), room: tree.width)
 
   width = max(tree.width, panels.width) + 2 * margin
   divider_y = (routes.map(route => route.lane_y).max() else tree.height) + 2 * margin + 8

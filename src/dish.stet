@@ -21,7 +21,15 @@ pub data Group {
 }
 
 pub type RuleKind = needs | excludes
-pub data Rule { subject: Size, kind: RuleKind, target: Size }
+
+// How many of a rule's targets an order with its subject has to have.
+pub table Demand | kind: RuleKind {
+  all_of         | :needs
+  none_of        | :excludes
+}
+
+pub type Item = option(Size) | any_of(group: Size)
+pub data Rule { subject: Size, demand: Demand, items: List<Item> }
 
 // A part of a rule that's solved and blamed by itself. An order with the subject needs at least one
 // of the targets, or excludes them all.
@@ -32,7 +40,7 @@ pub spec fn is_consistent(dish: Dish) -> Bool {
   dish.groups.size > 0
     and is_tree(dish.options, dish.groups)
     and (every group in dish.groups { has_enough_options(group) })
-    and every rule in dish.rules { links_two(rule, dish.options.size) }
+    and every rule in dish.rules { links_others(rule, dish.options.size, dish.groups) }
 }
 
 // Each option is listed once, by the group that it says it's in and by no other. A group's owner is
@@ -51,17 +59,39 @@ pub spec fn is_tree(options: [Option], groups: [Group]) -> Bool {
 
 pub spec fn has_enough_options(group: Group) -> Bool { group.options.size >= max(group.least, 1) }
 
-pub spec fn links_two(rule: Rule, option_count: Int) -> Bool {
-  rule.subject < option_count and rule.target < option_count and rule.subject != rule.target
+// The rule has an item, and each stands for an option of the dish that isn't the subject.
+pub spec fn links_others(rule: Rule, option_count: Int, groups: [Group]) -> Bool {
+  rule.subject < option_count and rule.items.size > 0 and every item in rule.items {
+    match item {
+      :option(option) => option < option_count and option != rule.subject
+      :any_of(group) => group < groups.size
+        and any option in groups[group].options { option != rule.subject }
+    }
+  }
+}
+
+// Returns each option that the rule's items stand for, once, in the order that they're written.
+pub fn Dish.targets(self, rule: Rule) -> List<Size> {
+  var reached = Set<Size>()
+  for item in rule.items {
+    match item {
+      :option(option) => reached.add(option)
+      :any_of(group) => reached.extend(@groups[group].options)
+    }
+  }
+
+  reached.keys().filter(option => option != rule.subject)
 }
 
 pub fn Dish.add_rule(edit self, take rule: Rule) {
-  @clauses.push(Clause {
-    rule: @rules.size,
-    subject: rule.subject,
-    kind: rule.kind,
-    targets: [rule.target],
-  })
+  for target in @targets(rule) {
+    @clauses.push(Clause {
+      rule: @rules.size,
+      subject: rule.subject,
+      kind: rule.demand.kind,
+      targets: [target],
+    })
+  }
 
   @rules.push(rule)
 }

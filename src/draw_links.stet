@@ -7,28 +7,68 @@ import ./shapes { tag }
 
 const corner = 7
 
-pub fn draw_links(dish: Dish, routes: [Route], blames: [Blame]) -> List<Html> {
+pub fn draw_links(dish: Dish, routes: [Route], blames: [List<Blame>]) -> List<Html> {
   // A link leaves a gap in those that it crosses, which are the lower ones, so they're drawn first.
   lowest_first = List.filled_by(routes.size, at => at).sorted_by(at => -routes[at].lane_y)
-  lowest_first.map(at => draw_link(at + 1, dish.rules[at].kind, blames[at], routes[at]))
+  lowest_first.map(at => draw_link(at + 1, dish.rules[at].demand.kind, blames[at], routes[at]))
 }
 
-fn draw_link(number: Int, kind: RuleKind, blame: Blame, route: Route) -> Html {
-  Route { from, to, lane_y, tag_x } = route
-  turn = if from.x < to.x { corner } else { -corner }
-  path = "M{from.x} {from.y}V{lane_y - corner}q0 {corner} {turn} {corner}H{to.x - turn}"
-    + "q{turn} 0 {turn} {-corner}V{to.y + 3}"
-  gap = "M{from.x + turn} {lane_y}H{to.x - turn}"
-  ends = match kind {
-    :needs => dot(from) + arrowhead(to)
-    :excludes => bar(from) + bar(to)
+// The gravest branch is painted last, with the number, and the gap is painted under them all.
+fn draw_link(number: Int, kind: RuleKind, blames: [Blame], route: Route) -> Html {
+  Route { from, to, lane_y, tag_x, .. } = route
+  gravest_first = List
+    .filled_by(to.size, at => at)
+    .sorted_by(at => (-Int(blames[at]), -(to[at].x - from.x).abs()))
+  paths = wire_paths(from, gravest_first.map(at => to[at]), lane_y)
+  var branches = List<Html>()
+  for rank, at in reverse gravest_first {
+    (start, end) = match kind {
+      :needs => (dot(from), arrowhead(to[at]))
+      :excludes => (bar(from), bar(to[at]))
+    }
+
+    gap: Html = if rank == to.size - 1 { path("gap", gap_path(route)) } else { "" }
+    ends = if rank == 0 { start + end } else { end }
+    tags: Html = if rank == 0 { tag("{number}", tag_x, lane_y) } else { "" }
+    branches.push("""
+      <g class="rule {kind} {blames[at]}">{gap}{path("wire", paths[rank])}{path("end", ends)}{tags}</g>
+      """)
   }
 
-  """
-    <g class="rule {kind} {blame}"><path class="gap" d="{gap}"/><path class="wire" d="{path}"/><path class="end" d="{ends}"/>{tag("{number}", tag_x, lane_y)}</g>
-
-    """
+  if branches is [only] { "{only}\n" } else { "<g class='fork'>{branches}</g>\n" }
 }
+
+// Returns a path to each tip. It starts where it leaves those before it, so a stretch that branches
+// share is drawn once, as part of the first.
+fn wire_paths(from: Point, tips: [Point], lane_y: Int) -> List<Text> {
+  var paths = List<Text>(), left = from.x, right = from.x  // This much of the lane is drawn.
+  for tip in tips {
+    (turn, reached) = if from.x < tip.x { (corner, right) } else { (-corner, left) }
+    bend = tip.x - turn
+    along = if reached == from.x {
+      down = if paths.is_empty() { "{from.y}V" } else { "" }
+      "M{from.x} {down}{lane_y - corner}q0 {corner} {turn} {corner}H{bend}"
+    } else if left <= bend <= right {
+      "M{bend} {lane_y}"
+    } else {
+      "M{reached} {lane_y}H{bend}"
+    }
+
+    paths.push("{along}q{turn} 0 {turn} {-corner}V{tip.y + 3}")
+    left = min(left, bend)
+    right = max(right, bend)
+  }
+
+  paths
+}
+
+fn gap_path(route: Route) -> Text {
+  (left, right) = (route.left + corner, route.right - corner)
+  (start, end) = if route.from.x == route.right { (right, left) } else { (left, right) }
+  "M{start} {route.lane_y}H{end}"
+}
+
+fn path(class: Str, steps: Str) -> Html { "<path class=\"{class}\" d=\"{steps}\"/>" }
 
 // These return the outlines of a link's ends, just below the point.
 

@@ -159,7 +159,7 @@ test "nothing is hidden when there are over a hundred rules" {
   for n in 0..120 {
     subject = n % dish.options.size
     target = (subject + 1 + n / 7 % (dish.options.size - 1)) % dish.options.size
-    dish.add_rule(Rule { subject: Size(subject), kind: :needs, target: Size(target) })
+    dish.add_rule(Rule { subject: Size(subject), demand: :all_of, items: [:option(Size(target))] })
   }
 
   expect_clear_page(dish, steps: 0)

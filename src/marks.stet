@@ -95,6 +95,20 @@ fn raise(edit blames: List<Blame>, reason: [Cause], blame: Blame) {
   }
 }
 
+// Turns the clauses' highlights into a list for each rule, with one for each of its targets.
+pub fn blame_branches(dish: Dish, blames: [Blame]) -> List<List<Blame>> {
+  var branches = List.filled(dish.rules.size, List<Blame>())
+  for at, clause in dish.clauses {
+    branches[clause.rule].grow_by(clause.targets.size, blames[at])
+  }
+
+  branches
+}
+
+pub fn gravest(blames: [Blame]) -> Blame {
+  blames.max_by(blame => Int(blame)) else panic("a rule has a branch")
+}
+
 // The rest of this module says what the highlights mean to someone who reads the diagram.
 
 // Whether the order would be valid if the dish only had the clauses that are highlighted at least

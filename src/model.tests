@@ -14,8 +14,8 @@ pub fn random_dish(seed: u32, max_options: Int = 9) -> Dish {
     pair = rng.sample(List.filled_by(size, option => Size(option)), 2)
     dish.add_rule(Rule {
       subject: pair[0],
-      kind: if rng.chance(0.5) { :needs } else { :excludes },
-      target: pair[1],
+      demand: if rng.chance(0.5) { :all_of } else { :none_of },
+      items: [:option(pair[1])],
     })
   }
 
@@ -66,8 +66,24 @@ fn can_be_ordered(dish: Dish, order: Set<Int>) -> Bool {
   }
 
   dish.rules.all(
-    rule => not order.has(rule.subject) or order.has(rule.target) == (rule.kind == :needs)
+    rule => not order.has(rule.subject) or match rule.demand {
+      :all_of => options_of(rule, dish).all(option => order.has(option))
+      :none_of => not options_of(rule, dish).any(option => order.has(option))
+    }
   )
+}
+
+// Returns the options on the rule's right side.
+pub fn options_of(rule: Rule, dish: Dish) -> List<Size> {
+  var options = List<Size>()
+  for item in rule.items {
+    for at, option in dish.options {
+      is_named = item == :option(at) or (item == :any_of(option.group) and at != rule.subject)
+      if is_named { options.push_unique(at) }
+    }
+  }
+
+  options
 }
 
 pub fn offers(order: Set<Int>, group: Group) -> Bool { order.has(group.owner else return true) }

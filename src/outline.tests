@@ -11,9 +11,9 @@ pub fn text_of(dish: Dish, seed: u32) -> Text {
   var at = 0
   for rule in dish.rules {
     subject = reference(edit rng, dish, rule.subject)
-    target = reference(edit rng, dish, rule.target)
+    target = reference(edit rng, dish, dish.targets(rule)[0])
     at = rng.between(at, lines.size)
-    lines.insert(at, any_case(edit rng, "{subject} {rule.kind} {target}"))
+    lines.insert(at, any_case(edit rng, "{subject} {rule.demand.kind} {target}"))
     at += 1
   }
 

@@ -61,8 +61,9 @@ fn expect_rules_listed(dish: Dish, page: Element) {
   rows = rows_under(page, "Rules")
   expect rows.size == dish.rules.size
   for at, rule in dish.rules {
-    word = if rule.kind == :needs { "needs" } else { "excludes" }
-    expect rows[at].words == "{label_of(dish, rule.subject)} {word} {label_of(dish, rule.target)}"
+    word = if rule.demand.kind == :needs { "needs" } else { "excludes" }
+    expect rows[at].words
+      == "{label_of(dish, rule.subject)} {word} {label_of(dish, dish.targets(rule)[0])}"
     expect rows[at].icon.words() == links[at].words()
       and look_of(rows[at].icon) == look_of(links[at])
   }

@@ -1,7 +1,7 @@
 // Reads a dish from an indented outline. README.md describes the format.
 import unicode
 import ./dish {
-  Dish, Group, Option, Rule, RuleKind, has_enough_options, is_consistent, is_tree, links_two,
+  Dish, Group, Option, Rule, RuleKind, has_enough_options, is_consistent, is_tree, links_others,
 }
 import ./invisible
 import ./names { Names, key_of }
@@ -111,7 +111,7 @@ pub fn parse(text: Str) -> Dish {
   names = Names.new(dish)
   for (line, content) in lines[1..] {
     if not is_rule(content) { continue }
-    dish.add_rule(parse_rule(content, names) catch problem { fail Mistake { line, problem } })
+    dish.add_rule(parse_rule(content, dish, names) catch problem { fail Mistake { line, problem } })
   }
 
   dish
@@ -265,8 +265,8 @@ fn is_rule(content: Str) -> Bool {
   not is_heading and unicode.words(content).any(word => rule_kind(word) is not none)
 }
 
-fn parse_rule(content: Str, names: Names) -> Rule {
-  claim if succeeds { links_two(result, names.option_count()) }
+fn parse_rule(content: Str, dish: Dish, names: Names) -> Rule {
+  claim if succeeds { links_others(result, names.option_count(), dish.groups) }
 
   if not split_indent(content).0.is_empty() { fail Problem.indented_rule }
 
@@ -275,7 +275,11 @@ fn parse_rule(content: Str, names: Names) -> Rule {
   subject = find_option(words[..at].join(" "), names)
   target = find_option(words[at + 1..].join(" "), names)
   if subject == target { fail Problem.rule_on_itself }
-  Rule { subject, kind, target }
+  Rule {
+    subject,
+    demand: if kind == :needs { :all_of } else { :none_of },
+    items: [:option(target)],
+  }
 }
 
 // A path may pass through a group such as "Dietary needs". So if several words could be the rule's,

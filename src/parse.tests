@@ -96,16 +96,16 @@ const sizes = """
 test "rules can stand anywhere, and ignore case" {
   dish = parse("Dish: D\nA needs b\nG: pick any\n a\nb  EXCLUDES a\n b")
   expect dish.rules == [
-    Rule { subject: 0, kind: :needs, target: 1 },
-    Rule { subject: 1, kind: :excludes, target: 0 },
+    Rule { subject: 0, demand: :all_of, items: [:option(1)] },
+    Rule { subject: 1, demand: :none_of, items: [:option(0)] },
   ]
 
-  expect parse("{sizes}\nSmall needs CRÈME BRÛLÉE").rules[0].target == 4
+  expect parse("{sizes}\nSmall needs CRÈME BRÛLÉE").rules[0].items == [:option(4)]
 }
 
 test "a path tells namesakes apart" {
   (path, target) = each(("Size > Large", 1), ("Gyoza>Large", 3), ("Side > Gyoza > Size > Large", 3))
-  expect parse("{sizes}\nSmall needs {path}").rules[0].target == target
+  expect parse("{sizes}\nSmall needs {path}").rules[0].items == [:option(Size(target))]
 }
 
 test "a shortened path is refused before it's taken for another option" (seed: u32, kept: u32) {
@@ -143,8 +143,8 @@ test "the path that's suggested for a namesake works, even if it has a rule's wo
     == (7, :ambiguous_option("None", "Dietary needs > None"))
   expect parse("{text}\nDietary needs > None excludes Soy\nSoy needs Dietary needs > None").rules
     == [
-      Rule { subject: 0, kind: :excludes, target: 2 },
-      Rule { subject: 2, kind: :needs, target: 0 },
+      Rule { subject: 0, demand: :none_of, items: [:option(2)] },
+      Rule { subject: 2, demand: :all_of, items: [:option(0)] },
     ]
 }
 
@@ -153,7 +153,7 @@ test "the path that's suggested for a namesake works, even if it has \": Pick\""
   expect mistake_in("{text}\nLarge needs Tea")
     == (7, :ambiguous_option("Large", "Step 1: Pick a size > Large"))
   expect parse("{text}\nStep 1: Pick a size > Large needs Tea").rules
-    == [Rule { subject: 0, kind: :needs, target: 2 }]
+    == [Rule { subject: 0, demand: :all_of, items: [:option(2)] }]
 }
 
 test "a rule that can be read in two ways is refused" {

@@ -99,9 +99,9 @@ fn read_link(link: Element, boxes: [Frame]) -> Rule {
   [wire] = link.one("wire").strokes else panic("a wire is unbroken")
   (start, finish) = (box_above(wire[0], boxes), box_above(last_of(wire), boxes))
   match (end_at(wire[0], link, boxes[start]), end_at(last_of(wire), link, boxes[finish])) {
-    (:dot, :arrowhead) => Rule { subject: start, kind: :needs, target: finish }
-    (:arrowhead, :dot) => Rule { subject: finish, kind: :needs, target: start }
-    (:bar, :bar) => Rule { subject: start, kind: :excludes, target: finish }
+    (:dot, :arrowhead) => Rule { subject: start, demand: :all_of, items: [:option(finish)] }
+    (:arrowhead, :dot) => Rule { subject: finish, demand: :all_of, items: [:option(start)] }
+    (:bar, :bar) => Rule { subject: start, demand: :none_of, items: [:option(finish)] }
     else => panic("a link is an arrow or has two bars")
   }
 }

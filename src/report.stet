@@ -1,6 +1,6 @@
 // Puts the findings into words.
 import ./analysis { Analysis, Finding }
-import ./dish { Dish, Rule }
+import ./dish { Clause, Dish, Rule }
 import ./names { Names }
 import ./orders { Cause }
 import ./verdict { Verdict }
@@ -11,7 +11,18 @@ pub data Entry { verdict: Verdict, heading: Text, details: List<Text> = [] }
 const max_spelled_out = 8
 
 pub fn rule_text(rule: Rule, names: Names) -> Text {
-  "{names.option(rule.subject)} {rule.kind} {names.option(rule.target)}"
+  items = rule.items.map(item => match item {
+    :option(option) => names.option(option)
+    :any_of(group) => "any {names.group(group)}"
+  })
+
+  "{names.option(rule.subject)} {rule.demand.kind} {listed(items)}"
+}
+
+// Gives a branch as if it were a rule of its own.
+fn clause_text(clause: Clause, dish: Dish, names: Names) -> Text {
+  rule = Rule { ..dish.rules[clause.rule], items: [:option(clause.targets[0])] }
+  "{rule_text(rule, names)} (rule {clause.rule + 1})"
 }
 
 // Returns the most serious entries first. Options that have the same explanation share an entry.
@@ -93,7 +104,7 @@ fn explanation_text(finding: Finding, dish: Dish, names: Names) -> List<Text> {
 fn reason_text(reason: [Cause], dish: Dish, names: Names) -> Text {
   if reason.size <= max_spelled_out {
     return listed(reason.map(cause => match cause {
-      :clause(at) => "{rule_text(dish.rules[at], names)} (rule {at + 1})"
+      :clause(at) => clause_text(dish.clauses[at], dish, names)
       :group(at) => "{names.group(at)} says “{dish.groups[at].limits_text()}”"
     }))
   }
@@ -101,7 +112,7 @@ fn reason_text(reason: [Cause], dish: Dish, names: Names) -> Text {
   var rules = List<Text>(), groups = List<Text>(), parts = List<Text>()
   for cause in reason {
     match cause {
-      :clause(at) => rules.push("{at + 1}")
+      :clause(at) => rules.push("{dish.clauses[at].rule + 1}")
       :group(at) => groups.push(names.group(at))
     }
   }

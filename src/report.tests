@@ -78,8 +78,8 @@ fn causes_in(sentence: Str, dish: Dish) -> List<Cause> {
     }
 
     for number in rules {
-      Rule { subject, kind, target } = dish.rules[number - 1]
-      expect sentence.contains("o{subject} {kind} o{target} (rule {number})")
+      Clause { subject, kind, targets, .. } = dish.clauses[number - 1]
+      expect sentence.contains("o{subject} {kind} o{targets[0]} (rule {number})")
     }
   }
 

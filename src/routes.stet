@@ -1,4 +1,4 @@
-// Routes each rule beneath the tree: down from one option, along a lane, and up to the other.
+// Routes each rule beneath the tree: down from one option, along a lane, and up to each other.
 import ./dish { Dish }
 import ./tree { Tree, socket_pitch }
 
@@ -7,11 +7,16 @@ const lane_pitch = 22
 
 pub data Point { x: Int, y: Int }
 
-// `from` is on the rule's subject, and `to` on its target. `tag_x` is where its number goes.
-pub data Route { from: Point, to: Point, lane_y: Int = 0, tag_x: Int = 0 }
-
-pub fn Route.left(self) -> Int { min(@from.x, @to.x) }
-pub fn Route.right(self) -> Int { max(@from.x, @to.x) }
+// `from` is on the rule's subject, and `to` has a point on each of its targets. Its lane runs from
+// `left` to `right`, and `tag_x` is where its number goes.
+pub data Route {
+  from: Point,
+  to: List<Point>,
+  left: Int = 0,
+  right: Int = 0,
+  lane_y: Int = 0,
+  tag_x: Int = 0,
+}
 
 // Returns a route for each rule.
 pub fn route_rules(dish: Dish, tree: Tree) -> List<Route> {
@@ -21,19 +26,24 @@ pub fn route_rules(dish: Dish, tree: Tree) -> List<Route> {
   routes
 }
 
-// One end of a rule. `other` is the option at its other end.
-type End { rule: Size, other: Size }
+// One end of a rule. `other` is the option at its farthest end, and the subject has no `branch`.
+type End { rule: Size, branch: Size?, other: Size }
 
 // Gives each end of each rule a socket of its own.
 fn plug_in(dish: Dish, tree: Tree) -> List<Route> {
-  var ends = List.filled(dish.options.size, List<End>())
+  origin = Point { x: 0, y: 0 }
+  var ends = List.filled(dish.options.size, List<End>()), routes = List<Route>()
   for at, rule in dish.rules {
-    ends[rule.subject].push(End { rule: at, other: rule.target })
-    ends[rule.target].push(End { rule: at, other: rule.subject })
+    options = [rule.subject] + dish.targets(rule)
+    (some(first), some(last)) = (options.min(), options.max()) else panic("a rule has a subject")
+    for index, option in options {
+      other = if option - first > last - option { first } else { last }
+      ends[option].push(End { rule: at, branch: Size.of(index - 1), other })
+    }
+
+    routes.push(Route { from: origin, to: List.filled(options.size - 1, origin), left: tree.width })
   }
 
-  origin = Point { x: 0, y: 0 }
-  var routes = List.filled(dish.rules.size, Route { from: origin, to: origin })
   for option, place in tree.options {
     // Options are numbered from left to right. In this order, one option's links nest and don't
     // cross.
@@ -42,11 +52,10 @@ fn plug_in(dish: Dish, tree: Tree) -> List<Route> {
     )
     for socket, end in ends[option] {
       point = Point { x: place.first_socket + socket * socket_pitch, y: place.node.bottom() }
-      if dish.rules[end.rule].subject == option {
-        routes[end.rule].from = point
-      } else {
-        routes[end.rule].to = point
-      }
+      edit route = routes[end.rule]
+      if end.branch is some(branch) { route.to[branch] = point } else { route.from = point }
+      route.left = min(route.left, point.x)
+      route.right = max(route.right, point.x)
     }
   }
 
@@ -57,31 +66,43 @@ fn plug_in(dish: Dish, tree: Tree) -> List<Route> {
 // below.
 fn choose_lanes(edit routes: List<Route>, top: Int) {
   by_length =
-    List.filled_by(routes.size, at => at).sorted_by(at => routes[at].right() - routes[at].left())
-  var lanes = List<List<Route>>()
+    List.filled_by(routes.size, at => at).sorted_by(at => routes[at].right - routes[at].left)
+  var lanes = List<List<Stretch>>()
   for at in by_length {
     edit route = routes[at]
     lane = lanes.find_where(taken => taken.all(other => are_apart(route, other))) else lanes.size
     lanes.grow_to(lane + 1, [])
     route.lane_y = top + lane * lane_pitch
-    lanes[lane].push(route)
+    lanes[lane].push(Stretch { left: route.left, right: route.right })
   }
 }
 
-fn are_apart(a: Route, b: Route) -> Bool { a.right() < b.left() or b.right() < a.left() }
+type Stretch { left: Int, right: Int }
 
-// Puts each number in the longest stretch of its lane that no other route crosses.
+fn are_apart(a: Route, b: Stretch) -> Bool { a.right < b.left or b.right < a.left }
+
+// Returns the part of the lane between the nearest branches on each side of the subject.
+fn Route.trunk(self) -> Stretch {
+  xs = @to.map(point => point.x)
+  Stretch {
+    left: xs.filter(x => x < @from.x).max() else @from.x,
+    right: xs.filter(x => x > @from.x).min() else @from.x,
+  }
+}
+
+// Puts each number in the longest stretch of its trunk that no other route crosses.
 fn place_tags(edit routes: List<Route>) {
   var drops = List<Point>()
   for route in routes {
-    for x in [route.from.x, route.to.x] { drops.push(Point { x, y: route.lane_y }) }
+    for end in [route.from] + route.to { drops.push(Point { x: end.x, y: route.lane_y }) }
   }
 
   drops.sort_by(drop => drop.x)
   for edit route in routes {
-    var start = route.left(), longest = 0
-    for drop in drops[drops.partition_point(each_drop => each_drop.x <= route.left())..] {
-      if drop.x > route.right() { break }
+    trunk = route.trunk()
+    var start = trunk.left, longest = 0
+    for drop in drops[drops.partition_point(each_drop => each_drop.x <= trunk.left)..] {
+      if drop.x > trunk.right { break }
       if drop.y < route.lane_y { continue }
       if drop.x - start > longest {
         longest = drop.x - start

@@ -48,7 +48,7 @@ pub fn lay_out(dish: Dish) -> Tree {
   var columns = List.filled(dish.options.size, Column { margin })
   for rule in dish.rules {
     columns[rule.subject].sockets += 1
-    columns[rule.target].sockets += 1
+    for target in dish.targets(rule) { columns[target].sockets += 1 }
   }
 
   var tree = Tree {
