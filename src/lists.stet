@@ -73,6 +73,17 @@ fn Splitter.item_ends(self, tokens: [Token], start: Int) -> List<Int> {
   ends
 }
 
+// Returns how many of the words, from the first on, could be one item.
+pub fn Splitter.longest_item(self, words: [Str]) -> Int {
+  var separators = 0
+  for at, word in words {
+    separators += count_separators(word)
+    if separators > @most_separators { return at }
+  }
+
+  words.size
+}
+
 // Namesakes count as one meaning, since it's a path that tells them apart.
 fn Splitter.count_meanings(self, item: Str) -> Int {
   is_option = not @names.matches(item).is_empty()
@@ -96,6 +107,8 @@ fn trace_back(arrivals: [Arrival?], tokens: [Token], text: Str) -> Split {
   split.items.reverse()
   split
 }
+
+pub fn is_list(text: Str) -> Bool { count_separators(text) > 0 or after_any(text) is not none }
 
 // Returns GROUP, if the item is `any GROUP`.
 pub fn after_any(item: Str) -> Text? {

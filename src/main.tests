@@ -73,6 +73,33 @@ test "each failure has its message and exit code, and saves nothing" with scenar
   })
 }
 
+const bowl = "Dish: Bowl\nProtein: pick 1 to 2\n  Chicken\n  Shrimp\n  Tofu\n"
+  + "Extras: pick any\n  Dip\n  Egg\nDiet: pick any\n  Vegan\n"
+
+const wings = "Dish: Wings\nSauces: pick any\n  Plain\n  Sweet and sour\n  Salt, lime or chili\n"
+  + "Sides: pick any\n  Fries\n"
+
+const fries = "Dish: Fries\nSize: pick 1\n  Kids\n  Large\n"
+  + "Seasoning: pick any\n  Salt\n  Pepper\n  Salt and pepper\n  Chili\n"
+
+test "a list that's unclear is refused, with its line" with scenarios {
+  (input, line, words) = each(
+    ("{bowl}Dip needs Chicken or Shrimp and Egg\n", 11, "all or one"),
+    ("{bowl}Dip needs Chicken, Shrimp\n", 11, "all or one"),
+    ("{fries}Kids excludes Salt and pepper, Chili\n", 10, "two ways"),
+    ("{wings}Fries excludes Sweet and sour, Mayo and Plain\n", 8, "\"Mayo\""),
+    ("{bowl}Vegan excludes Egg or any Diet\n", 11, "different"),
+    ("{bowl}Vegan excludes Egg or any Meat\n", 11, "\"any Meat\""),
+  )
+
+  with_tool(() => {
+    result = run_command("", input: input)
+    expect result.exit_code == 1 and result.stdout == ""
+    expect result.stderr.starts_with("menu-diagram: line {line}: ")
+      and result.stderr.contains(words)
+  })
+}
+
 test "a lone CR ends a line" with scenarios {
   with_tool(() => {
     broth = "Dish: Ramen\nBroth: pick 1\n  Shoyu\n  Miso\n"

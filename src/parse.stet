@@ -1,9 +1,11 @@
 // Reads a dish from an indented outline. README.md describes the format.
 import unicode
 import ./dish {
-  Dish, Group, Option, Rule, RuleKind, has_enough_options, is_consistent, is_tree, links_others,
+  Demand, Dish, Group, Item, Option, Rule, RuleKind, has_enough_options, is_consistent, is_tree,
+  links_others,
 }
 import ./invisible
+import ./lists { Split, Splitter, after_any, is_list }
 import ./names { Names, key_of }
 
 pub data Mistake { line: Int, problem: Problem }
@@ -24,7 +26,11 @@ pub type Problem =
   | indented_rule
   | bad_rule
   | unknown_option(Text)
+  | unknown_group(item: Text)
   | ambiguous_option(name: Text, example: Text)
+  | ambiguous_group(name: Text, example: Text)
+  | ambiguous_list
+  | all_or_one
   | rule_on_itself
 
 pub fn Problem.message(self) -> Text {
@@ -46,8 +52,15 @@ pub fn Problem.message(self) -> Text {
     :indented_rule => "a line with \"needs\" or \"excludes\" is a rule, so it can't be indented"
     :bad_rule => "expected a rule between two options, such as \"Egg needs Miso\""
     :unknown_option(name) => "no option is called \"{name}\""
+    :unknown_group(item) => "no option is called \"{item}\", and it doesn't name a group"
     :ambiguous_option(name, example) =>
       "several options are called \"{name}\", so say which, as in \"{example}\""
+    :ambiguous_group(name, example) =>
+      "several groups are called \"{name}\", so say which, as in \"any {example}\""
+    :ambiguous_list => "this rule can be read in two ways, so use paths, or change a name"
+    :all_or_one =>
+      "does it need all or one of these? Use only \"and\" for all, or only \"or\" for one. "
+        + "An \"and\" list can't have \"any\""
     :rule_on_itself => "a rule has to link two different options"
   }
 }
@@ -108,10 +121,12 @@ pub fn parse(text: Str) -> Dish {
 
   // Rules are read last, since one may name an option that's further down.
   var dish = take outline.dish
-  names = Names.new(dish)
+  splitter = Splitter.new(dish)
   for (line, content) in lines[1..] {
     if not is_rule(content) { continue }
-    dish.add_rule(parse_rule(content, dish, names) catch problem { fail Mistake { line, problem } })
+    dish.add_rule(parse_rule(content, dish, splitter) catch problem {
+      fail Mistake { line, problem }
+    })
   }
 
   dish
@@ -265,47 +280,94 @@ fn is_rule(content: Str) -> Bool {
   not is_heading and unicode.words(content).any(word => rule_kind(word) is not none)
 }
 
-fn parse_rule(content: Str, dish: Dish, names: Names) -> Rule {
-  claim if succeeds { links_others(result, names.option_count(), dish.groups) }
+fn parse_rule(content: Str, dish: Dish, splitter: Splitter) -> Rule {
+  claim if succeeds {
+    links_others(result, splitter.names.option_count(), dish.groups)
+  }
 
   if not split_indent(content).0.is_empty() { fail Problem.indented_rule }
 
   words = unicode.words(content)
-  (at, kind) = find_rule_word(words, names) else fail Problem.bad_rule
-  subject = find_option(words[..at].join(" "), names)
-  target = find_option(words[at + 1..].join(" "), names)
-  if subject == target { fail Problem.rule_on_itself }
-  Rule {
-    subject,
-    demand: if kind == :needs { :all_of } else { :none_of },
-    items: [:option(target)],
+  (at, kind) = find_rule_word(words, splitter)
+  left = words[..at].join(" ")
+  subject = find_option(left, splitter.names) else fail Problem.unknown_option(left)
+  (items, split) = parse_items(words[at + 1..].join(" "), splitter)
+  demand = demand_of(kind, items, split) else fail Problem.all_or_one
+  if items.any(item => is_only(item, subject, dish)) { fail Problem.rule_on_itself }
+  Rule { subject, demand, items }
+}
+
+fn parse_items(text: Str, splitter: Splitter) -> (List<Item>, Split) {
+  if find_option(text, splitter.names) is some(option) {
+    return ([:option(option)], Split { items: [text] })
+  }
+
+  match splitter.split(text) {
+    :one_way(split) => (split.items.map(item => find_item(item, splitter.names)), split)
+    :several_ways => fail Problem.ambiguous_list
+    :stopped_at("") => fail Problem.no_name
+    :stopped_at(piece) if after_any(piece) is not none => fail Problem.unknown_group(piece)
+    :stopped_at(piece) => fail Problem.unknown_option(piece)
+  }
+}
+
+// Returns none if the list doesn't say whether it needs all or one.
+fn demand_of(kind: RuleKind, items: [Item], split: Split) -> Demand? {
+  if kind == :excludes { return :none_of }
+  has_group = items.any(item => item is :any_of(_))
+  if (split.has_and or items.size == 1) and not split.has_or and not has_group { return :all_of }
+  none
+}
+
+fn is_only(item: Item, option: Size, dish: Dish) -> Bool {
+  match item {
+    :option(other) => other == option
+    :any_of(group) => dish.groups[group].options.all(other => other == option)
   }
 }
 
 // A path may pass through a group such as "Dietary needs". So if several words could be the rule's,
-// it's the only one that has an option on each side.
-fn find_rule_word(words: [Str], names: Names) -> (Size, RuleKind)? {
+// it's the only one that has an option on each side, or else an option before it and a list after.
+fn find_rule_word(words: [Str], splitter: Splitter) -> (Size, RuleKind) {
   var candidates = List<(Size, RuleKind)>()
   for at, word in words {
     if rule_kind(word) is some(kind) { candidates.push((at, kind)) }
   }
 
-  if candidates.size > 1 {
-    candidates.retain(
-      ((at, _)) => is_option(words[..at], names) and is_option(words[at + 1..], names)
-    )
-  }
+  if candidates is [only] { return only }
 
-  if candidates is [only] { only } else { none }
+  longest = splitter.longest_item(words)
+  candidates.retain(((at, _)) => at <= longest and is_option(words[..at], splitter.names))
+  plain = candidates.filter(((at, _)) => is_option(words[at + 1..], splitter.names))
+  if plain.size > 1 { fail Problem.bad_rule }
+  if plain is [only] { return only }
+
+  candidates.retain(((at, _)) => is_list(words[at + 1..].join(" ")))
+  readable =
+    candidates.filter(((at, _)) => splitter.split(words[at + 1..].join(" ")) is not :stopped_at(_))
+  if readable.size > 1 { fail Problem.ambiguous_list }
+
+  // A list that can't be read has a message of its own.
+  readable.first() else candidates.first() else fail Problem.bad_rule
 }
 
 fn is_option(words: [Str], names: Names) -> Bool { not names.matches(words.join(" ")).is_empty() }
 
-fn find_option(name: Str, names: Names) -> Size {
+fn find_option(name: Str, names: Names) -> Size? {
   if key_of(name).is_empty() { fail Problem.bad_rule }
   match names.matches(name) {
-    [] => fail Problem.unknown_option(name)
+    [] => none
     [option] => option
     [first, ..] => fail Problem.ambiguous_option(name, names.option(first))
+  }
+}
+
+fn find_item(item: Str, names: Names) -> Item {
+  if find_option(item, names) is some(option) { return :option(option) }
+  name = after_any(item) else panic("a split has only known items")
+  match names.group_matches(name) {
+    [] => panic("a split has only known groups")
+    [group] => :any_of(group)
+    [first, ..] => fail Problem.ambiguous_group(name, names.group(first))
   }
 }

@@ -190,6 +190,78 @@ test "a mistake in a rule is reported with its line" {
   expect mistake_in("{sizes}\n{rule}") == (10, problem)
 }
 
+test "a rule's right side may be a list" {
+  (text, demand) = each(
+    ("needs Gyoza, Gyoza > Large AND Crème brûlée", Demand.all_of),
+    ("needs Gyoza, and Gyoza > Large,Crème brûlée", Demand.all_of),
+    ("excludes Gyoza, Gyoza > Large, Crème brûlée", Demand.none_of),
+    ("excludes Gyoza or Gyoza > Large and Crème brûlée", Demand.none_of),
+  )
+
+  expect parse("{sizes}\nSmall {text}").rules
+    == [Rule { subject: 0, demand, items: [:option(2), :option(3), :option(4)] }]
+}
+
+fn targets_in(text: Str) -> List<Size> {
+  dish = parse(text)
+  dish.targets(dish.rules[0])
+}
+
+test "a group stands for the options directly in it, except the left one" {
+  expect targets_in("{sizes}\nSmall excludes any Side") == [2, 4]
+  expect targets_in("{sizes}\nSmall excludes ANY size") == [1]
+  expect targets_in("{sizes}\nSmall excludes any Gyoza > Size") == [3]
+}
+
+test "an option that's reached twice counts once" {
+  expect targets_in("{sizes}\nSmall excludes Crème brûlée, any Side, Gyoza") == [4, 2]
+}
+
+test "a right side that names an option is never split" {
+  text = "Dish: D\nSpice: pick any\n Kids\n Salt\n Pepper\n Salt and pepper\n Any spice\n"
+  expect targets_in("{text}Kids needs Salt and pepper") == [3]
+  expect targets_in("{text}Kids excludes any Spice") == [4]
+  expect targets_in("{text}Kids needs Salt and Spice > Pepper") == [1, 2]
+}
+
+test "a mistake in a list is reported with its line" {
+  (rule, problem) = each(
+    ("Small needs Gyoza, Crème brûlée", Problem.all_or_one),
+    ("Small needs Gyoza or Gyoza > Large and Crème brûlée", Problem.all_or_one),
+    ("Small needs Gyoza and any Size", Problem.all_or_one),
+    ("Small excludes Gyoza and Small", Problem.rule_on_itself),
+    ("Gyoza > Large excludes Small or any Gyoza > Size", Problem.rule_on_itself),
+    ("Small excludes Gyoza, Brown rice or Tea", Problem.unknown_option("Brown rice")),
+    ("Small excludes any Gyoza", Problem.unknown_group("any Gyoza")),
+    ("Small excludes Gyoza and Large", Problem.ambiguous_option("Large", "Size > Large")),
+    ("Small excludes Gyoza,", Problem.no_name),
+    ("Small or Gyoza excludes Crème brûlée", Problem.unknown_option("Small or Gyoza")),
+    ("any Side excludes Small", Problem.unknown_option("any Side")),
+  )
+
+  expect mistake_in("{sizes}\n{rule}") == (10, problem)
+}
+
+test "groups that share a name need a path" {
+  text = "Dish: D\nG: pick any\n a\n  H: pick 1\n   b\n c\n  H: pick 1\n   d\n"
+  expect mistake_in("{text}c excludes any H") == (9, :ambiguous_group("H", "G > a > H"))
+  expect targets_in("{text}c excludes any G > a > H") == [1]
+}
+
+test "a list may name a group that has a rule's word" {
+  text = "Dish: D\nDietary needs: pick 1\n None\n Vegan\nSauce: pick 1\n None\n Soy\n"
+  expect targets_in("{text}Soy excludes any Dietary needs") == [0, 1]
+  expect targets_in("{text}Dietary needs > None excludes Soy, any Dietary needs") == [3, 1]
+  expect mistake_in("{text}Soy excludes Dietary needs > None, Mayo") == (8, :unknown_option("Mayo"))
+}
+
+test "if two words could be the rule's, one option on each side comes before a list" {
+  text = "Dish: D\nG: pick any\n a\n b\n e\na needs b or c: pick any\n d\nc: pick any\n x\n  d needs G: pick 1\n   e\n"
+  rule = "a needs b or c > d needs G > e"
+  expect parse(text + rule).rules == [Rule { subject: 3, demand: :all_of, items: [:option(2)] }]
+  expect mistake_in("{text}{rule} or x") == (12, :ambiguous_list)
+}
+
 test "the first mistake is reported, but one in the outline comes before any in a rule" {
   expect mistake_in("Dish: D\nG: pick 1\n a\na needs b\na needs c") == (4, :unknown_option("b"))
   expect mistake_in("Dish: D\nG: pick 1\n a\na needs b\nEgg\nTofu") == (5, :expected_group)
