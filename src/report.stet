@@ -109,20 +109,29 @@ fn reason_text(reason: [Cause], dish: Dish, names: Names) -> Text {
     }))
   }
 
-  var rules = List<Text>(), groups = List<Text>(), parts = List<Text>()
+  var clauses = List<Clause>(), groups = List<Text>(), parts = List<Text>()
   for cause in reason {
     match cause {
-      :clause(at) => rules.push("{dish.clauses[at].rule + 1}")
+      :clause(at) => clauses.push(dish.clauses[at])
       :group(at) => groups.push(names.group(at))
     }
   }
 
+  rules = clauses.chunks_by(clause => clause.rule).map(blamed => number_text(blamed, dish, names))
   if not rules.is_empty() {
     parts.push("{if rules.size == 1 { "rule" } else { "rules" }} {listed(rules)}")
   }
 
   if not groups.is_empty() { parts.push("the limits of {listed(groups)}") }
   "of {parts.join(", with ")}"
+}
+
+// Gives the number of these clauses' rule, with their options unless the whole rule is blamed.
+fn number_text(clauses: [Clause], dish: Dish, names: Names) -> Text {
+  rule = clauses[0].rule
+  blamed = clauses.flat_map(clause => clause.targets)
+  if blamed.size == dish.targets(dish.rules[rule]).size { return "{rule + 1}" }
+  "{rule + 1} (for {listed(blamed.map(option => names.option(option)))})"
 }
 
 // Returns "a", "a and b" or "a, b and c".

@@ -38,6 +38,20 @@ test "a long reason gives its rules by number" {
   ]
 }
 
+test "a reason names only the branches to blame" {
+  text = "Dish: D\nG: pick any\n Vegan\n Pork\n Egg\nVegan needs Egg\nVegan excludes "
+  expect report_on(text + each("Pork and Egg", "any G", "Egg, any G")) == [
+    "Vegan can never be ordered",
+    "Because Vegan needs Egg (rule 1) and Vegan excludes Egg (rule 2).",
+  ]
+}
+
+test "a long reason gives each number once, and names the branches if only some are to blame" {
+  text = "Dish: D\nG: pick 1\n a\n b\n c\n d\n e\n f\n g\n h\nH: pick any\n x\n y\n"
+  expect report_on("{text}x excludes a, y and b\nx excludes c, d, e, f, g and h")[1]
+    == "Because of rules 1 (for a and b) and 2, with the limits of G."
+}
+
 test "only a dish that was fully tested gets the all-clear" {
   text = "Dish: D\nG: pick 1\n a\n b"
   expect report_on(text) == ["Every option can be ordered, and none is forced"]
