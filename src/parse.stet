@@ -110,10 +110,10 @@ pub fn parse(text: Str) -> Dish {
     levels: [Level { node: :dish, line: title_line, indent: "", child_indent: "" }],
   }
 
-  for (line, content) in lines[1..] {
+  (outline_lines, rule_lines) = sort_lines(lines[1..])
+  for (line, content) in outline_lines {
     invariant outline.is_sound()
 
-    if is_rule(content) { continue }
     outline.add(line, content) catch Problem(problem) { fail Mistake { line, problem } }
   }
 
@@ -122,8 +122,7 @@ pub fn parse(text: Str) -> Dish {
   // Rules are read last, since one may name an option that's further down.
   var dish = take outline.dish
   splitter = Splitter.new(dish)
-  for (line, content) in lines[1..] {
-    if not is_rule(content) { continue }
+  for (line, content) in rule_lines {
     dish.add_rule(parse_rule(content, dish, splitter) catch problem {
       fail Mistake { line, problem }
     })
@@ -274,10 +273,49 @@ fn rule_kind(word: Str) -> RuleKind? {
   RuleKind.from_name(invisible.without_kept(word).lower_ascii())
 }
 
+// Returns the outline's lines, and the rules'.
+fn sort_lines(lines: [(Int, Text)]) -> (List<(Int, Str)>, List<(Int, Str)>) {
+  awkward_names = lines.filter_map(((_, content)) => heading_like_name(content))
+  var outline = List<(Int, Str)>(), rules = List<(Int, Str)>()
+  for (line, content) in reverse lines {
+    below = outline.last()?.1 else ""
+    if is_rule(content) or is_heading_like_rule(content, below, awkward_names) {
+      rules.push((line, content))
+    } else {
+      outline.push((line, content))
+    }
+  }
+
+  (outline.reversed(), rules.reversed())
+}
+
+// If the line heads a group such as "Sides: Pick 2", returns the keys of that name's two halves.
+fn heading_like_name(content: Str) -> (Text, Text)? {
+  (name, some(_)) = split_heading(content) else return none
+  (head, tail) = split_heading(name)
+  (key_of(head), key_of(try tail))
+}
+
+// "Dip needs any Sides: Pick 2" is only a heading if it has limits, and options below it.
+fn is_heading_like_rule(content: Str, below: Str, awkward_names: [(Text, Text)]) -> Bool {
+  if awkward_names.is_empty() or is_indented(content) { return false }
+  (name, some(limits)) = split_heading(content) else return false
+  if parse_limits(limits) is not none and is_indented(below) { return false }
+
+  (before, after) = (key_of(name), key_of(limits))
+  has_rule_word(name)
+    and before.words().has("any")
+    and awkward_names.any(((head, tail)) => before.ends_with(head) and after.starts_with(tail))
+}
+
+fn is_indented(content: Str) -> Bool { not split_indent(content).0.is_empty() }
+
+fn has_rule_word(text: Str) -> Bool { unicode.words(text).any(word => rule_kind(word) is not none) }
+
 fn is_rule(content: Str) -> Bool {
   // A path may pass through a group such as "Step 1: Pick a size", and then ">" follows the "pick".
   is_heading = split_heading(content).1 is some(limits) and not limits.has('>')
-  not is_heading and unicode.words(content).any(word => rule_kind(word) is not none)
+  not is_heading and has_rule_word(content)
 }
 
 fn parse_rule(content: Str, dish: Dish, splitter: Splitter) -> Rule {
@@ -285,7 +323,7 @@ fn parse_rule(content: Str, dish: Dish, splitter: Splitter) -> Rule {
     links_others(result, splitter.names.option_count(), dish.groups)
   }
 
-  if not split_indent(content).0.is_empty() { fail Problem.indented_rule }
+  if is_indented(content) { fail Problem.indented_rule }
 
   words = unicode.words(content)
   (at, kind) = find_rule_word(words, splitter)

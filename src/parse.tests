@@ -255,6 +255,20 @@ test "a list may name a group that has a rule's word" {
   expect mistake_in("{text}Soy excludes Dietary needs > None, Mayo") == (8, :unknown_option("Mayo"))
 }
 
+test "a rule may name a group whose name looks like a heading" {
+  name = each("Step 1: Pick a size", "Sides: Pick 2", "Sides:pick")
+  text = "Dish: D\n{name}: pick 1\n a\n b\nG: pick any\n Dip\n Egg\n"
+  expect targets_in("{text}Dip excludes any {name}") == [0, 1]
+  expect targets_in("{text}G > Dip excludes any {name} or Egg\n Tea") == [0, 1, 3]
+  expect mistake_in("{text}Dip excludes any time: pick lots\n Tea") == (8, :bad_limits)
+}
+
+test "a line with limits and options is a heading, even if it could be a rule" {
+  dish =
+    parse("Dish: D\nSides: Pick 1: pick 1\n a\n b\na excludes any Sides: Pick 1\na needs c\n c")
+  expect dish.groups[1].name == "a excludes any Sides" and dish.rules.size == 1
+}
+
 test "if two words could be the rule's, one option on each side comes before a list" {
   text = "Dish: D\nG: pick any\n a\n b\n e\na needs b or c: pick any\n d\nc: pick any\n x\n  d needs G: pick 1\n   e\n"
   rule = "a needs b or c > d needs G > e"
