@@ -1,12 +1,14 @@
 // These tests read the diagram back from its SVG.
 import ./analysis { Finding, analyze }
+import ./dish { Item, Rule }
 import ./explain { Explanation }
 import ./model
 import ./orders { Cause }
 import ./paint { Hue, is_dashed, lightness_of, painted }
 import ./parse { parse }
 import ./picture {
-  dish_in, has_filled_arc, link_hues, links_by_number, look_of, mark_for, picture_in, verdicts_in,
+  branch_hues, dish_in, has_filled_arc, link_hues, links_by_number, look_of, mark_for, picture_in,
+  verdicts_in,
 }
 import ./svg { Element, read_svg }
 import ./verdict { Verdict }
@@ -75,7 +77,8 @@ test "the picture agrees with trying every order" (seed: u32) {
   svg = svg_of(dish)
   verdicts = model.true_verdicts(dish)
   options = elements(svg, "option ")
-  expect options.size == dish.options.size and elements(svg, "rule ").size == dish.rules.size
+  expect options.size == dish.options.size
+    and elements(svg, "rule ").size + elements(svg, "fork").size == dish.rules.size
   for at, verdict in verdicts {
     expect options[at].contains(">o{at}<")
     expect options[at].contains("cross") == (verdict == :impossible)
@@ -98,15 +101,22 @@ test "the picture agrees with trying every order" (seed: u32) {
   }
 
   // The red rules alone are enough to cross out the same options.
-  red = highlighted(svg, "forbids").map(number => Cause.clause(Size(number - 1)))
+  red = rules_in(clause_hues(dish), [:red]).map(at => Cause.clause(at))
   all_groups = List.filled_by(dish.groups.size, at => Cause.group(at))
   expect model.true_verdicts(model.relaxed(dish, red + all_groups)).map(v => v == :impossible)
     == verdicts.map(v => v == :impossible)
 }
 
+// A link shows which options its rule reaches, but not how they were written.
+fn as_linked(dish: Dish) -> Dish {
+  model.with_rules(dish, dish.rules.map(rule => {
+    Rule { ..rule, items: model.options_of(rule, dish).sorted().map(option => Item.option(option)) }
+  }))
+}
+
 test "the picture shows the dish that was written" (seed: u32, is_wordy: Bool) {
   dish = if is_wordy { model.wordy_dish(seed) } else { model.namesake_dish(seed) }
-  expect dish_in(picture_in(page_of(dish))) == dish
+  expect dish_in(picture_in(page_of(dish))) == as_linked(dish)
 }
 
 test "the example's picture shows the example" {
@@ -195,9 +205,26 @@ test "every line can be seen, and all words stand out from what's behind them" {
   }
 }
 
-// Whether the verdict's problem is there when the dish has only these of its rules.
+// Returns the color that the picture gives to each of `model.separate_rules`.
+fn clause_hues(dish: Dish) -> List<Hue> {
+  var hues = List<Hue>()
+  for at, branches in branch_hues(picture_in(page_of(dish))) {
+    options = model.options_of(dish.rules[at], dish).sorted()
+    for part in model.written_out(dish.rules[at], dish) {
+      own = model.options_of(part, dish)
+        .map(option => branches[options.count(other => other < option)])
+      expect own.all(hue => hue == own[0])
+      hues.push(own[0])
+    }
+  }
+
+  hues
+}
+
+// Whether the verdict's problem is there when the dish has only these of its separate rules.
 fn causes_mark(rules: [Size], verdict: Verdict, dish: Dish, option: Size) -> Bool {
-  orders = model.valid_orders(Dish { ..dish, rules: rules.map(at => dish.rules[at]) })
+  separate = model.separate_rules(dish)
+  orders = model.valid_orders(model.with_rules(dish, rules.map(at => separate[at])))
   if model.valid_orders(dish).is_empty() { return orders.is_empty() }
   orders.all(order => model.bears_out(order, verdict, dish, option))
 }
@@ -208,7 +235,7 @@ fn rules_in(hues: [Hue], wanted: [Hue]) -> List<Size> {
 
 test "red rules cause the crosses, amber ones help to force, and no others do" (seed: u32) {
   dish = model.random_dish(seed, max_options: 7)
-  hues = link_hues(picture_in(page_of(dish)))
+  hues = clause_hues(dish)
   expect not hues.has(:violet)
   for option, verdict in model.true_verdicts(dish) {
     if verdict == :free { continue }
@@ -226,7 +253,7 @@ test "red rules cause the crosses, amber ones help to force, and no others do" (
 
 test "each red or amber rule makes the difference to a mark of its own color" (seed: u32) {
   dish = model.random_dish(seed, max_options: 7)
-  hues = link_hues(picture_in(page_of(dish)))
+  hues = clause_hues(dish)
   verdicts = model.true_verdicts(dish)
   suspects = rules_in(hues, [:red, :amber])
   for rule in suspects {
@@ -258,4 +285,15 @@ test "a rule that may be spare is violet, unless another option's reason needs i
   analysis.findings[0] = Finding { verdict: :impossible, why: Frozen.of(why) }
   picture = picture_in(painted(read_svg(draw(dish, analysis))))
   expect link_hues(picture) == [:violet, :red, :red]
+}
+
+test "writing lists out as separate rules changes no mark, no arc and no branch's color" (
+  seed: u32,
+) {
+  dish = model.random_dish(seed, max_options: 16)
+  separate = model.with_rules(dish, model.separate_rules(dish))
+  (listed, spelled) = (picture_in(page_of(dish)), picture_in(page_of(separate)))
+  expect verdicts_in(listed) == verdicts_in(spelled)
+  expect listed.all("picks").map(tag => tag.words()) == spelled.all("picks").map(tag => tag.words())
+  expect clause_hues(dish) == clause_hues(separate)
 }

@@ -55,7 +55,7 @@ test "a rule that plays no part is only kept with a warning" (steps: u16) {
 test "each reason is enough, has nothing to spare, and no further one is left" (seed: u32) {
   dish = model.random_dish(seed, max_options: 7)
   all_groups = List.filled_by(dish.groups.size, at => Cause.group(at))
-  all_rules = List.filled_by(dish.rules.size, at => Cause.clause(at))
+  all_rules = List.filled_by(dish.clauses.size, at => Cause.clause(at))
   for option in 0..dish.options.size {
     for is_picked in [true, false] {
       if can_order(dish, all_rules + all_groups, option, is_picked) { continue }

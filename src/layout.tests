@@ -5,7 +5,7 @@ import ./dish { Dish, Rule }
 import ./lettering { Font }
 import ./model
 import ./parse { parse }
-import ./picture { box_of, panels_in, picture_in }
+import ./picture { box_of, links_in, panels_in, picture_in }
 import ./svg { Element, Frame, Point, frame_of, read_svg }
 
 const ramen: [u8] = embed "../examples/ramen.dish"
@@ -101,11 +101,11 @@ fn expect_clear_picture(picture: Element) {
   expect branches.all(piece => not boxes.any(box => enters(piece, box)))
 
   var obstacles = boxes + picture.all("picks").map(extent_of_all)
-  links = picture.all("rule")
+  links = links_in(picture)
   numbers = links.map(link => link.one("rect").frame())
   var earlier = List<Frame>(), gaps = List<Frame>()
   for at, link in links {
-    pieces = pieces_of(link.one("wire"))
+    pieces = link.all("wire").flat_map(pieces_of)
     for piece in pieces {
       expect not obstacles.any(box => enters(piece, box))
       expect not branches.any(branch => branch.touches(piece))
@@ -117,7 +117,10 @@ fn expect_clear_picture(picture: Element) {
     // The number sits on its own link, and so does the gap that it leaves in those that it crosses.
     expect pieces.any(piece => piece.holds(frame_of([numbers[at].center()])))
     gap = link.one("gap").frame()
-    expect pieces.has(gap)
+    lane = pieces.filter(piece => piece.top == piece.bottom)
+    expect lane.all(piece => gap.holds(piece))
+    expect lane.any(piece => piece.left == gap.left) and lane.any(piece => piece.right == gap.right)
+    expect link.all("path")[0].classes == ["gap"]
 
     // A link that it crosses is painted first, or there'd be no gap, and the two would seem to
     // join.

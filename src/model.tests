@@ -1,6 +1,6 @@
 // Small random dishes, and a slow model that tries every order. It calls none of the solver's code.
 import random
-import ./dish { Dish, Group, Option, Rule }
+import ./dish { Demand, Dish, Group, Item, Option, Rule }
 import ./extremes { Extreme }
 import ./orders { Cause }
 import ./verdict { Verdict }
@@ -10,16 +10,27 @@ pub fn random_dish(seed: u32, max_options: Int = 9) -> Dish {
   var rng = random.new(seed), dish = Dish { name: "Random" }
   size = rng.between(2, max_options)
   while dish.options.size < size { add_random_group(edit dish, edit rng, none, size) }
-  for _ in 0..rng.below(size) {
-    pair = rng.sample(List.filled_by(size, option => Size(option)), 2)
-    dish.add_rule(Rule {
-      subject: pair[0],
-      demand: if rng.chance(0.5) { :all_of } else { :none_of },
-      items: [:option(pair[1])],
-    })
+  for _ in 0..rng.below(size) { dish.add_rule(random_rule(dish, edit rng)) }
+  dish
+}
+
+// Most rules name one option. The others may have groups, and may reach an option twice.
+fn random_rule(dish: Dish, edit rng: random.Rng) -> Rule {
+  subject = Size(rng.below(dish.options.size))
+  others = List.filled_by(dish.options.size, at => Size(at)).filter(option => option != subject)
+  is_plain = rng.chance(0.6)
+  var demand = Demand.all[rng.below(Demand.all.size)]
+  items = List.filled_by(if is_plain { 1 } else { rng.between(1, 3) }, _ => {
+    option = others[rng.below(others.size)]
+    is_group = not is_plain and demand != :all_of and rng.chance(0.3)
+    if is_group { Item.any_of(dish.options[option].group) } else { Item.option(option) }
+  })
+
+  if items is [:option(_)] {
+    demand = if rng.chance(0.5) { :all_of } else { :none_of }
   }
 
-  dish
+  Rule { subject, demand, items }
 }
 
 fn add_random_group(edit dish: Dish, edit rng: random.Rng, owner: Size?, size: Int) {
@@ -121,11 +132,27 @@ pub fn true_extremes(dish: Dish) -> List<(Extreme, Extreme)> {
   })
 }
 
+// Returns the rule as separate rules, one for each part that's blamed by itself.
+pub fn written_out(rule: Rule, dish: Dish) -> List<Rule> {
+  options_of(rule, dish).map(option => Rule { ..rule, items: [:option(option)] })
+}
+
+// Returns a rule for each of the dish's clauses.
+pub fn separate_rules(dish: Dish) -> List<Rule> {
+  dish.rules.flat_map(rule => written_out(rule, dish))
+}
+
+pub fn with_rules(dish: Dish, rules: [Rule]) -> Dish {
+  var other = Dish { name: dish.name, options: dish.options, groups: dish.groups }
+  for rule in rules { other.add_rule(rule) }
+  other
+}
+
 // Returns the dish with no rules or limits but these.
 pub fn relaxed(dish: Dish, causes: [Cause]) -> Dish {
-  var loose = Dish { ..dish, rules: [] }
-  for at, rule in dish.rules {
-    if causes.has(:clause(at)) { loose.rules.push(rule) }
+  var loose = with_rules(dish, [])
+  for at, rule in separate_rules(dish) {
+    if causes.has(:clause(at)) { loose.add_rule(rule) }
   }
 
   for at, group in dish.groups {

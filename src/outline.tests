@@ -1,7 +1,7 @@
 // Writes a dish as its file, in any of the ways that README.md allows. It calls none of the code
 // that reads dishes or names their options.
 import random
-import ./dish { Dish, Group }
+import ./dish { Dish, Group, Rule }
 
 // The seed chooses the indents, the line endings, the spelling and where the rules stand.
 pub fn text_of(dish: Dish, seed: u32) -> Text {
@@ -11,9 +11,10 @@ pub fn text_of(dish: Dish, seed: u32) -> Text {
   var at = 0
   for rule in dish.rules {
     subject = reference(edit rng, dish, rule.subject)
-    target = reference(edit rng, dish, dish.targets(rule)[0])
+    items = list_of(edit rng, dish, rule)
     at = rng.between(at, lines.size)
-    lines.insert(at, any_case(edit rng, "{subject} {rule.demand.kind} {target}"))
+    while ends_like_heading(items) and lines.get(at)?.get(0) is some(' ' | '\t') { at += 1 }
+    lines.insert(at, any_case(edit rng, "{subject} {rule.demand.kind} {items}"))
     at += 1
   }
 
@@ -23,6 +24,12 @@ pub fn text_of(dish: Dish, seed: u32) -> Text {
   }
 
   lines.join(one_of(edit rng, ["\n", "\r\n", " \n"]))
+}
+
+// Options below such a line would make it a group's heading.
+fn ends_like_heading(line: Str) -> Bool {
+  ending = line.cut_last(':').1 else return false
+  ending.trim().lower_ascii() is "pick 1" | "pick any" | "pick 1 to 1"
 }
 
 fn add_groups(edit lines: List<Text>, edit rng: random.Rng, dish: Dish, owner: Size?, indent: Str) {
@@ -52,6 +59,37 @@ fn limits(edit rng: random.Rng, group: Group) -> Text {
   }
 }
 
+fn list_of(edit rng: random.Rng, dish: Dish, rule: Rule) -> Text {
+  with_word: List<Text> = match rule.demand {
+    :all_of => [" and ", ", and "]
+    :none_of => [" and ", ", and ", " or ", ",or ", ", "]
+  }
+
+  // At least one separator has to have the word.
+  var separators = List.filled_by(
+    rule.items.size - 1,
+    at => one_of(edit rng, if at == 0 { with_word } else { with_word + [", ", ",", " , "] }),
+  )
+  rng.shuffle(edit separators)
+  var text = ""
+  for at, item in rule.items {
+    if at > 0 { text += separators[at - 1] }
+    text += match item {
+      :option(option) => reference(edit rng, dish, option)
+      :any_of(group) if rng.chance(0.7) => "any {group_label(dish, group)}"
+      :any_of(group) => "any {path_to_group(dish, group).join(">")}"
+    }
+  }
+
+  text
+}
+
+pub fn group_label(dish: Dish, group: Size) -> Text {
+  name = dish.groups[group].name
+  if dish.groups.count(other => other.name == name) == 1 { return name }
+  path_to_group(dish, group).join(" > ")
+}
+
 fn reference(edit rng: random.Rng, dish: Dish, option: Size) -> Text {
   if not has_namesake(dish, option) and rng.chance(0.7) { return dish.options[option].name }
   path_to(dish, option).join(one_of(edit rng, [" > ", ">"]))
@@ -63,8 +101,12 @@ pub fn has_namesake(dish: Dish, option: Size) -> Bool {
 
 // Returns the names from a top-level group down to the option.
 pub fn path_to(dish: Dish, option: Size) -> List<Text> {
-  group = dish.groups[dish.options[option].group]
-  steps: List<Text> = [group.name, dish.options[option].name]
+  path_to_group(dish, dish.options[option].group) + [dish.options[option].name]
+}
+
+fn path_to_group(dish: Dish, at: Size) -> List<Text> {
+  group = dish.groups[at]
+  steps: List<Text> = [group.name]
   if group.owner is some(owner) { path_to(dish, owner) + steps } else { steps }
 }
 

@@ -62,8 +62,14 @@ fn expect_rules_listed(dish: Dish, page: Element) {
   expect rows.size == dish.rules.size
   for at, rule in dish.rules {
     word = if rule.demand.kind == :needs { "needs" } else { "excludes" }
-    expect rows[at].words
-      == "{label_of(dish, rule.subject)} {word} {label_of(dish, dish.targets(rule)[0])}"
+    items = Set.of(rule.items).keys().map(item => match item {
+      :option(option) => label_of(dish, option)
+      :any_of(group) => "any {outline.group_label(dish, group)}"
+    })
+
+    last = items.size - 1
+    list = if last == 0 { items[0] } else { "{items[..last].join(", ")} and {items[last]}" }
+    expect rows[at].words == "{label_of(dish, rule.subject)} {word} {list}"
     expect rows[at].icon.words() == links[at].words()
       and look_of(rows[at].icon) == look_of(links[at])
   }

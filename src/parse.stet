@@ -304,7 +304,7 @@ fn is_heading_like_rule(content: Str, below: Str, awkward_names: [(Text, Text)])
 
   (before, after) = (key_of(name), key_of(limits))
   has_rule_word(name)
-    and before.words().has("any")
+    and before.contains("any")
     and awkward_names.any(((head, tail)) => before.ends_with(head) and after.starts_with(tail))
 }
 

@@ -256,10 +256,11 @@ test "a list may name a group that has a rule's word" {
 }
 
 test "a rule may name a group whose name looks like a heading" {
-  name = each("Step 1: Pick a size", "Sides: Pick 2", "Sides:pick")
+  name = each("Step 1: Pick a size", "Sides: Pick 2", "Sides:pick", ": pick more")
   text = "Dish: D\n{name}: pick 1\n a\n b\nG: pick any\n Dip\n Egg\n"
   expect targets_in("{text}Dip excludes any {name}") == [0, 1]
   expect targets_in("{text}G > Dip excludes any {name} or Egg\n Tea") == [0, 1, 3]
+  expect targets_in("{text}Dip excludes Egg,any {name}") == [3, 0, 1]
   expect mistake_in("{text}Dip excludes any time: pick lots\n Tea") == (8, :bad_limits)
 }
 

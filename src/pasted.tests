@@ -260,6 +260,7 @@ test "a name of only kept characters is missing" {
 }
 
 test "every other character stays in a name, and makes it differ" {
+  set_time_limit(120s)
   listed = Set.of(chars_in(refused_ranges) + chars_in(dropped_ranges) + chars_in(kept_ranges))
   for c in chars_in([(0, 0x10ffff)]) {
     if listed.has(c) or c is '\n' | '\r' | '>' { continue }

@@ -1,6 +1,6 @@
 // Reads a diagram as staff do: by its words, its shapes and what its lines touch. Classes only say
 // which part is which, and none of the code that draws is called.
-import ./dish { Dish, Group, Option, Rule }
+import ./dish { Demand, Dish, Group, Item, Option, Rule }
 import ./paint { Hue, hue_of, is_dashed }
 import ./svg { Element, Frame, Point }
 import ./verdict { Verdict }
@@ -25,8 +25,13 @@ pub fn caption_of(part: Element) -> Text {
 
 pub fn number_of(tag: Element) -> Int { tag.words().to_int() else panic("a rule has a number") }
 
+// Returns the links in the order that they're painted.
+pub fn links_in(picture: Element) -> List<Element> {
+  picture.children.filter(child => child.classes.has("rule") or child.classes.has("fork"))
+}
+
 pub fn links_by_number(picture: Element) -> List<Element> {
-  links = picture.all("rule").sorted_by(number_of)
+  links = links_in(picture).sorted_by(number_of)
   expect links.map(number_of) == List.filled_by(links.size, at => at + 1)
   links
 }
@@ -93,22 +98,65 @@ pub fn end_shape(corners: [Point], target: Point) -> End {
   }
 }
 
-// An arrow starts at the option that needs the other. An exclusion looks the same from both ends,
-// so it's read from where its wire starts.
+// An arrow starts at the option that needs the others. An exclusion looks the same from each end,
+// so it's read from where its wire starts. The items are from left to right.
 fn read_link(link: Element, boxes: [Frame]) -> Rule {
-  [wire] = link.one("wire").strokes else panic("a wire is unbroken")
-  (start, finish) = (box_above(wire[0], boxes), box_above(last_of(wire), boxes))
-  match (end_at(wire[0], link, boxes[start]), end_at(last_of(wire), link, boxes[finish])) {
-    (:dot, :arrowhead) => Rule { subject: start, demand: :all_of, items: [:option(finish)] }
-    (:arrowhead, :dot) => Rule { subject: finish, demand: :all_of, items: [:option(start)] }
-    (:bar, :bar) => Rule { subject: start, demand: :none_of, items: [:option(finish)] }
-    else => panic("a link is an arrow or has two bars")
+  trails = trails_of(link)
+  start = trails[0].points[0]
+  subject = box_above(start, boxes)
+  (demand, shape): (Demand, End) = match end_at(start, link, boxes[subject]) {
+    :dot => (:all_of, :arrowhead)
+    :bar => (:none_of, :bar)
+    :arrowhead => panic("a link starts with a dot or a bar")
   }
+
+  items = trails.map(trail => {
+    tip = last_of(trail.points)
+    target = box_above(tip, boxes)
+    expect trail.points[0] == start and end_at(tip, link, boxes[target]) == shape
+    Item.option(target)
+  })
+
+  Rule { subject, demand, items }
+}
+
+// The way from a link's subject to the tip of one branch, and the color that it has there.
+data Trail { points: List<Point>, hue: Hue }
+
+// Follows each branch back, along the wires that it forks from. Returns them from left to right.
+fn trails_of(link: Element) -> List<Trail> {
+  var trails = List<Trail>()
+  for wire in reverse link.all("wire") {
+    [points] = wire.strokes else panic("a wire is unbroken")
+    before: List<Point> = if trails.is_empty() {
+      []
+    } else {
+      trails.filter_map(trail => way_to(points[0], trail)).first()
+        else panic("a branch joins its link")
+    }
+
+    trails.push(Trail { points: before + points, hue: hue_of(wire, "stroke") })
+  }
+
+  trails.sorted_by(trail => last_of(trail.points).x)
+}
+
+// Returns the trail's corners before the point, if it passes through it.
+fn way_to(point: Point, trail: Trail) -> List<Point>? {
+  for at in 1..trail.points.size {
+    if svg.frame_of(trail.points[at - 1..at + 1]).holds(svg.frame_of([point])) {
+      return trail.points[..at]
+    }
+  }
+
+  none
 }
 
 fn end_at(tip: Point, link: Element, box: Frame) -> End {
   spot = Frame { left: tip.x, right: tip.x, top: box.bottom, bottom: box.bottom + 3.0 }
-  [corners] = link.one("end").strokes.filter(shape => svg.frame_of(shape).touches(spot))
+  [corners] = link.all("end")
+      .flat_map(end => end.strokes)
+      .filter(shape => svg.frame_of(shape).touches(spot))
     else panic("each end of a wire has one shape")
   end_shape(corners, Point { x: tip.x, y: box.bottom })
 }
@@ -172,13 +220,32 @@ fn crosses_out(path: Element, box: Frame) -> Bool {
     and (b.x - a.x) * (b.y - a.y) * (d.x - c.x) * (d.y - c.y) < 0.0
 }
 
-// Returns the color of each link, in the order of their numbers. All of a link's parts have it.
-pub fn link_hues(picture: Element) -> List<Hue> {
+// Returns the color of each link's number, in their order.
+pub fn link_hues(picture: Element) -> List<Hue> { branch_hues(picture).map(gravest) }
+
+// Returns the colors of each link's branches, from left to right. Its number, and each stretch of
+// wire, has the gravest color of the branches that share it.
+pub fn branch_hues(picture: Element) -> List<List<Hue>> {
   links_by_number(picture).map(link => {
-    hue = hue_of(link.one("wire"), "stroke")
-    expect hue_of(link.one("end"), "fill") == hue and look_of(link).outline == hue
-    hue
+    trails = trails_of(link)
+    for at, wire in link.all("wire") {
+      hue = hue_of(wire, "stroke")
+      expect hue_of(link.all("end")[at], "fill") == hue
+      for step in 1..wire.strokes[0].size {
+        middle = svg.frame_of(wire.strokes[0][step - 1..step + 1]).center()
+        sharing = trails.filter(trail => way_to(middle, trail) is not none)
+        expect gravest(sharing.map(trail => trail.hue)) == hue
+      }
+    }
+
+    hues = trails.map(trail => trail.hue)
+    expect look_of(link).outline == gravest(hues)
+    hues
   })
+}
+
+fn gravest(hues: [Hue]) -> Hue {
+  [Hue.red, :amber, :violet].first_where(hue => hues.has(hue)) else :plain
 }
 
 pub fn has_filled_arc(part: Element) -> Bool {

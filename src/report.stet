@@ -11,7 +11,7 @@ pub data Entry { verdict: Verdict, heading: Text, details: List<Text> = [] }
 const max_spelled_out = 8
 
 pub fn rule_text(rule: Rule, names: Names) -> Text {
-  items = rule.items.map(item => match item {
+  items = Set.of(rule.items).map(item => match item {
     :option(option) => names.option(option)
     :any_of(group) => "any {names.group(group)}"
   })

@@ -80,24 +80,37 @@ const marks = ascii_set(",.()")
 fn causes_in(sentence: Str, dish: Dish) -> List<Cause> {
   groups = numbers_in(sentence, "g")
   is_short = sentence.contains("ecause of ")
-  rules = if is_short {
-    numbers_in(sentence, "")
-  } else {
-    numbers_in(sentence.replace("(rule ", "#"), "#")
+  var causes = List<Cause>(), first = 0
+  for at, rule in dish.rules {
+    parts = model.written_out(rule, dish)
+    for index, part in parts {
+      is_named = if is_short {
+        is_numbered_in(sentence, at + 1, model.options_of(part, dish)[0])
+      } else {
+        sentence.contains("{rule_text(part, Names.new(dish))} (rule {at + 1})")
+      }
+
+      if is_named { causes.push(:clause(Size(first + index))) }
+    }
+
+    first += parts.size
   }
 
   if not is_short {
+    expect causes.size == sentence.count("(rule ")
     for at in groups {
       expect sentence.contains("g{at} says “{dish.groups[at].limits_text()}”")
     }
-
-    for number in rules {
-      Clause { subject, kind, targets, .. } = dish.clauses[number - 1]
-      expect sentence.contains("o{subject} {kind} o{targets[0]} (rule {number})")
-    }
   }
 
-  rules.map(number => Cause.clause(Size(number - 1))) + groups.map(at => Cause.group(at))
+  causes + groups.map(at => Cause.group(at))
+}
+
+// Whether a long reason has the rule's number, either alone or for this option.
+fn is_numbered_in(sentence: Str, number: Int, option: Size) -> Bool {
+  rest =
+    sentence.cut_text(" {number} (for ").1 else return numbers_in(sentence, "").has(Size(number))
+  numbers_in(rest.cut(')').0, "o").has(option)
 }
 
 // Returns the options that a heading is about, and what it says of them.
