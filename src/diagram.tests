@@ -110,7 +110,9 @@ test "the picture agrees with trying every order" (seed: u32) {
 // A link shows which options its rule reaches, but not how they were written.
 fn as_linked(dish: Dish) -> Dish {
   model.with_rules(dish, dish.rules.map(rule => {
-    Rule { ..rule, items: model.options_of(rule, dish).sorted().map(option => Item.option(option)) }
+    items = model.options_of(rule, dish).sorted().map(option => Item.option(option))
+    is_single = rule.demand == :one_of and items.size == 1
+    Rule { subject: rule.subject, demand: if is_single { :all_of } else { rule.demand }, items }
   }))
 }
 
@@ -294,6 +296,72 @@ test "writing lists out as separate rules changes no mark, no arc and no branch'
   separate = model.with_rules(dish, model.separate_rules(dish))
   (listed, spelled) = (picture_in(page_of(dish)), picture_in(page_of(separate)))
   expect verdicts_in(listed) == verdicts_in(spelled)
-  expect listed.all("picks").map(tag => tag.words()) == spelled.all("picks").map(tag => tag.words())
+  expect picks_in(listed) == picks_in(spelled)
   expect clause_hues(dish) == clause_hues(separate)
+}
+
+fn picks_in(picture: Element) -> List<Text> { picture.all("picks").map(tag => tag.words()) }
+
+test "only the branches that cross out an option are red" {
+  picture = picture_in(page_of(parse("""
+    Dish: Bowl
+    Protein: pick 1 to 2
+      Chicken
+      Shrimp
+      Tofu
+    Extras: pick any
+      Dip
+      Egg
+    Diet: pick any
+      Vegan
+    Dip needs Chicken or Shrimp
+    Vegan excludes Chicken, Shrimp, and Egg
+    Dip needs Vegan
+    """)))
+
+  expect verdicts_in(picture) == [:free, :free, :free, :impossible, :free, :free]
+  expect branch_hues(picture) == [[:red, :red], [:red, :red, :plain], [:red]]
+}
+
+test "a rule that needs one of several is amber as a whole, and an \"and\" list by its branches" {
+  picture = picture_in(page_of(parse("""
+    Dish: Ramen
+    Broth: pick 1
+      Shoyu
+      Miso
+    Toppings: pick any
+      Egg
+      Corn
+      Nori
+    Sides: pick any
+      Rice
+      Gyoza
+    Shoyu needs any Sides
+    Rice needs Nori
+    Gyoza needs Nori
+    Miso needs Corn AND Nori
+    """)))
+
+  expect verdicts_in(picture) == [:free, :free, :free, :free, :unavoidable, :free, :free]
+  expect branch_hues(picture) == [[:amber, :amber], [:amber], [:amber], [:plain, :amber]]
+  expect picks_in(picture) == ["exactly 1", "really 1–3", "0–2"]
+}
+
+test "names with separators get one branch each, and a group's own option gets none" {
+  picture = picture_in(page_of(parse("""
+    Dish: Wings
+    Sauces: pick any
+      Plain
+      Sweet and sour
+      Salt, lime or chili
+    Sides: pick any
+      Fries
+    Plain excludes any Sauces
+    Fries needs Sweet and sour or Salt, lime or chili
+    """)))
+
+  expect verdicts_in(picture) == [:free, :free, :free, :free]
+  expect branch_hues(picture) == [[:plain, :plain], [:plain, :plain]]
+  expect links_by_number(picture).map(link => link.words()) == ["1", "2 or"]
+  expect picks_in(picture) == ["really 0–2", "0–1"]
 }

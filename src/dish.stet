@@ -25,6 +25,7 @@ pub type RuleKind = needs | excludes
 // How many of a rule's targets an order with its subject has to have.
 pub table Demand | kind: RuleKind {
   all_of         | :needs
+  one_of         | :needs
   none_of        | :excludes
 }
 
@@ -83,14 +84,26 @@ pub fn Dish.targets(self, rule: Rule) -> List<Size> {
   reached.keys().filter(option => option != rule.subject)
 }
 
+// Whether the rule needs just one of several options.
+pub fn Dish.is_choice(self, rule: Rule) -> Bool {
+  rule.demand == :one_of and @targets(rule).size > 1
+}
+
+pub fn Dish.has_choice(self) -> Bool { @rules.any(rule => @is_choice(rule)) }
+
+// A rule that needs one of its targets is a single clause. Any other has a clause for each.
 pub fn Dish.add_rule(edit self, take rule: Rule) {
-  for target in @targets(rule) {
-    @clauses.push(Clause {
-      rule: @rules.size,
-      subject: rule.subject,
-      kind: rule.demand.kind,
-      targets: [target],
-    })
+  whole = Clause {
+    rule: @rules.size,
+    subject: rule.subject,
+    kind: rule.demand.kind,
+    targets: @targets(rule),
+  }
+
+  if rule.demand == :one_of {
+    @clauses.push(whole)
+  } else {
+    for target in whole.targets { @clauses.push(Clause { ..whole, targets: [target] }) }
   }
 
   @rules.push(rule)

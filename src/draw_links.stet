@@ -3,19 +3,23 @@ import markup
 import ./dish { Dish, RuleKind }
 import ./marks { Blame }
 import ./routes { Point, Route }
-import ./shapes { tag }
+import ./shapes { link_tags }
 
 const corner = 7
 
 pub fn draw_links(dish: Dish, routes: [Route], blames: [List<Blame>]) -> List<Html> {
   // A link leaves a gap in those that it crosses, which are the lower ones, so they're drawn first.
   lowest_first = List.filled_by(routes.size, at => at).sorted_by(at => -routes[at].lane_y)
-  lowest_first.map(at => draw_link(at + 1, dish.rules[at].demand.kind, blames[at], routes[at]))
+  lowest_first.map(at => {
+    rule = dish.rules[at]
+    tags = link_tags(at + 1, dish.is_choice(rule), routes[at].tag_x, routes[at].lane_y)
+    draw_link(tags, rule.demand.kind, blames[at], routes[at])
+  })
 }
 
-// The gravest branch is painted last, with the number, and the gap is painted under them all.
-fn draw_link(number: Int, kind: RuleKind, blames: [Blame], route: Route) -> Html {
-  Route { from, to, lane_y, tag_x, .. } = route
+// The gravest branch is painted last, with the tags, and the gap is painted under them all.
+fn draw_link(tags: Html, kind: RuleKind, blames: [Blame], route: Route) -> Html {
+  Route { from, to, lane_y, .. } = route
   gravest_first = List
     .filled_by(to.size, at => at)
     .sorted_by(at => (-Int(blames[at]), -(to[at].x - from.x).abs()))
@@ -29,9 +33,9 @@ fn draw_link(number: Int, kind: RuleKind, blames: [Blame], route: Route) -> Html
 
     gap: Html = if rank == to.size - 1 { path("gap", gap_path(route)) } else { "" }
     ends = if rank == 0 { start + end } else { end }
-    tags: Html = if rank == 0 { tag("{number}", tag_x, lane_y) } else { "" }
+    own_tags: Html = if rank == 0 { tags } else { "" }
     branches.push("""
-      <g class="rule {kind} {blames[at]}">{gap}{path("wire", paths[rank])}{path("end", ends)}{tags}</g>
+      <g class="rule {kind} {blames[at]}">{gap}{path("wire", paths[rank])}{path("end", ends)}{own_tags}</g>
       """)
   }
 

@@ -85,7 +85,7 @@ fn expect_clear_picture(picture: Element) {
   boxes = picture.all("box").map(extent_of)
   expect_apart(picture.all("rect").map(extent_of))
   expect_apart(picture.all("text").map(extent_of))
-  for kind in ["dish", "option", "picks", "rule"] {
+  for kind in ["dish", "option", "picks"] {
     for part in picture.all(kind) {
       expect part.all("text").all(text => part.one("rect").frame().holds(extent_of(text)))
     }
@@ -102,20 +102,27 @@ fn expect_clear_picture(picture: Element) {
 
   var obstacles = boxes + picture.all("picks").map(extent_of_all)
   links = links_in(picture)
-  numbers = links.map(link => link.one("rect").frame())
+  tags = links.map(link => link.all("rect").map(extent_of))
   var earlier = List<Frame>(), gaps = List<Frame>()
   for at, link in links {
     pieces = link.all("wire").flat_map(pieces_of)
+    other_tags = (tags[..at] + tags[at + 1..]).flat_map(frames => frames)
     for piece in pieces {
       expect not obstacles.any(box => enters(piece, box))
       expect not branches.any(branch => branch.touches(piece))
       expect not earlier.any(other => runs_along(piece, other))
-      expect not numbers[..at].any(number => number.touches(piece))
-      expect not numbers[at + 1..].any(number => number.touches(piece))
+      expect not other_tags.any(tag => tag.touches(piece))
     }
 
-    // The number sits on its own link, and so does the gap that it leaves in those that it crosses.
-    expect pieces.any(piece => piece.holds(frame_of([numbers[at].center()])))
+    // A number or an "or" sits on its own link, and so does the gap that it leaves in those that it
+    // crosses. Neither tag covers one of the link's own branches.
+    for index, text in link.all("text") {
+      tag = tags[at][index]
+      expect tag.holds(extent_of(text))
+      expect pieces.any(piece => piece.holds(frame_of([tag.center()])))
+      expect not pieces.any(piece => piece.left == piece.right and tag.touches(piece))
+    }
+
     gap = link.one("gap").frame()
     lane = pieces.filter(piece => piece.top == piece.bottom)
     expect lane.all(piece => gap.holds(piece))
@@ -177,4 +184,14 @@ test "a number with four digits doesn't cover the links beside it" {
 
   // These links cross as closely as any can.
   expect_clear_page(parse(text + "o0 needs o2\no1 needs o3"), steps: 0)
+}
+
+test "an \"or\" doesn't cover the links beside it" {
+  var text = "Dish: D\n"
+  for depth in 0..5 {
+    indent = "  ".repeat(depth)
+    text += "{indent}G{depth}: pick 1\n{indent} o{depth}\n"
+  }
+
+  expect_clear_page(parse(text + "o0 needs o1 or o3\no1 needs o0, o2 or o4\n".repeat(60)), steps: 0)
 }

@@ -79,6 +79,7 @@ fn can_be_ordered(dish: Dish, order: Set<Int>) -> Bool {
   dish.rules.all(
     rule => not order.has(rule.subject) or match rule.demand {
       :all_of => options_of(rule, dish).all(option => order.has(option))
+      :one_of => options_of(rule, dish).any(option => order.has(option))
       :none_of => not options_of(rule, dish).any(option => order.has(option))
     }
   )
@@ -134,6 +135,7 @@ pub fn true_extremes(dish: Dish) -> List<(Extreme, Extreme)> {
 
 // Returns the rule as separate rules, one for each part that's blamed by itself.
 pub fn written_out(rule: Rule, dish: Dish) -> List<Rule> {
+  if rule.demand == :one_of { return [rule] }
   options_of(rule, dish).map(option => Rule { ..rule, items: [:option(option)] })
 }
 

@@ -80,7 +80,7 @@ pub fn find_order(edit searcher: Searcher, dish: Dish, question: [Limit]) -> Ans
     every order: List<Bool> { not (is_valid(order, dish) and meets_all(order, question)) }
   }
 
-  if not searcher.spend(setup_steps(dish)) { return :gave_up }
+  if not pay_for_setup(edit searcher, dish) { return :gave_up }
   var limits = copy question
   limits.append(dish.clauses.map(clause_limit))
   limits.append(dish.groups.map(group_limit))
@@ -105,7 +105,7 @@ pub fn find_order_under(
     }
   }
 
-  if not searcher.spend(setup_steps(dish)) { return :gave_up }
+  if not pay_for_setup(edit searcher, dish) { return :gave_up }
   var limits = copy question
   limits.append(causes.map(cause => match cause {
     :clause(at) => clause_limit(dish.clauses[at])
@@ -116,9 +116,12 @@ pub fn find_order_under(
   searcher.search(limits)
 }
 
-// Making a limit allocates, which takes about as long as ten steps of the search.
-fn setup_steps(dish: Dish) -> Int {
-  dish.options.size + 10 * (2 * dish.groups.size + dish.clauses.size)
+// Making a limit allocates, which takes about as long as ten steps of the search. A clause's
+// further targets take a step each, and are only counted once there are steps enough to look at
+// them.
+fn pay_for_setup(edit searcher: Searcher, dish: Dish) -> Bool {
+  searcher.spend(dish.options.size + 10 * (2 * dish.groups.size + dish.clauses.size))
+    and searcher.spend(dish.clauses.sum(clause => clause.targets.size - 1))
 }
 
 fn clause_limit(clause: Clause) -> Limit {

@@ -62,6 +62,7 @@ fn limits(edit rng: random.Rng, group: Group) -> Text {
 fn list_of(edit rng: random.Rng, dish: Dish, rule: Rule) -> Text {
   with_word: List<Text> = match rule.demand {
     :all_of => [" and ", ", and "]
+    :one_of => [" or ", ", or "]
     :none_of => [" and ", ", and ", " or ", ",or ", ", "]
   }
 

@@ -53,7 +53,7 @@ pub fn draw_panels(
   var whole = Panel { width: -panel_gap }
   for panel in [findings_panel(entries)]
       + rule_panels(dish, names, blames, columns)
-      + [key_panel()] {
+      + [key_panel(dish.has_choice())] {
     whole.parts.push("<g transform='translate({whole.width + panel_gap} 0)'>{panel.parts}</g>\n")
     whole.width += panel_gap + panel.width
     whole.height = max(whole.height, panel.height)
@@ -92,15 +92,22 @@ fn rule_panels(dish: Dish, names: Names, blames: [Blame], columns: Int) -> List<
   panels
 }
 
-fn key_panel() -> Panel {
+fn key_panel(has_choice: Bool) -> Panel {
   needs: Html = "<g class='rule needs'><path class='wire' d='M-15 0H8'/><path class='end' d='M15 0l-11 5v-10Z'/></g>"
   excludes: Html = "<g class='rule excludes'><path class='wire' d='M-13 0H13'/><path class='end' d='M-15 -5h4v10h-4ZM11 -5h4v10h-4Z'/></g>"
-  rows: List<(Html, Text)> = [
+  var rows: List<(Html, Text)> = [
     (swatch(:impossible), "In no valid order"),
     (swatch(:unavoidable), "In every valid order"),
     (swatch(:implied), "Forced once the option above is picked"),
     (swatch(:undecided), "Undecided at the search limit"),
     (needs, "Needs the option that it points to"),
+  ]
+
+  if has_choice {
+    rows.push((rule_tag("or", :innocent), "Needs at least one of those it points to"))
+  }
+
+  rows += [
     (excludes, "Can't be ordered together"),
     (rule_tag("#", :forbids), "Rule that makes an option impossible"),
     (rule_tag("#", :forces), "Rule that forces an option"),

@@ -67,10 +67,11 @@ fn expect_rules_listed(dish: Dish, page: Element) {
       :any_of(group) => "any {outline.group_label(dish, group)}"
     })
 
+    last_word = if rule.demand == :one_of { "or" } else { "and" }
     last = items.size - 1
-    list = if last == 0 { items[0] } else { "{items[..last].join(", ")} and {items[last]}" }
+    list = if last == 0 { items[0] } else { "{items[..last].join(", ")} {last_word} {items[last]}" }
     expect rows[at].words == "{label_of(dish, rule.subject)} {word} {list}"
-    expect rows[at].icon.words() == links[at].words()
+    expect rows[at].icon.words() == "{picture.number_of(links[at])}"
       and look_of(rows[at].icon) == look_of(links[at])
   }
 }
@@ -130,6 +131,13 @@ test "each icon in the key looks like what it stands for" {
   excludes = icon_for(key, "Can't be ordered together")
   expect not is_dashed(needs.one("wire")) and ends_of(needs) == [:arrowhead]
   expect is_dashed(excludes.one("wire")) and ends_of(excludes) == [:bar, :bar]
+}
+
+test "the key explains \"or\" just when a link has it" (seed: u32) {
+  page = page_of(model.random_dish(seed))
+  rows = rows_under(page, "Key").filter(row => row.icon.words() == "or")
+  expect rows.size == if links_by_number(picture_in(page)).any(picture.says_or) { 1 } else { 0 }
+  expect rows.all(row => row.words.starts_with("Needs at least one of"))
 }
 
 fn ends_of(icon: Element) -> List<picture.End> {

@@ -353,8 +353,12 @@ fn parse_items(text: Str, splitter: Splitter) -> (List<Item>, Split) {
 fn demand_of(kind: RuleKind, items: [Item], split: Split) -> Demand? {
   if kind == :excludes { return :none_of }
   has_group = items.any(item => item is :any_of(_))
-  if (split.has_and or items.size == 1) and not split.has_or and not has_group { return :all_of }
-  none
+  match (split.has_and, split.has_or) {
+    (true, false) if not has_group => :all_of
+    (false, true) => :one_of
+    (false, false) if items.size == 1 => if has_group { :one_of } else { :all_of }
+    else => none
+  }
 }
 
 fn is_only(item: Item, option: Size, dish: Dish) -> Bool {

@@ -194,6 +194,8 @@ test "a rule's right side may be a list" {
   (text, demand) = each(
     ("needs Gyoza, Gyoza > Large AND Crème brûlée", Demand.all_of),
     ("needs Gyoza, and Gyoza > Large,Crème brûlée", Demand.all_of),
+    ("needs Gyoza, Gyoza > Large, OR Crème brûlée", Demand.one_of),
+    ("needs Gyoza or Gyoza > Large, Crème brûlée", Demand.one_of),
     ("excludes Gyoza, Gyoza > Large, Crème brûlée", Demand.none_of),
     ("excludes Gyoza or Gyoza > Large and Crème brûlée", Demand.none_of),
   )
@@ -229,6 +231,8 @@ test "a mistake in a list is reported with its line" {
     ("Small needs Gyoza, Crème brûlée", Problem.all_or_one),
     ("Small needs Gyoza or Gyoza > Large and Crème brûlée", Problem.all_or_one),
     ("Small needs Gyoza and any Size", Problem.all_or_one),
+    ("Small needs Gyoza, any Size", Problem.all_or_one),
+    ("Small needs Gyoza or Small", Problem.rule_on_itself),
     ("Small excludes Gyoza and Small", Problem.rule_on_itself),
     ("Gyoza > Large excludes Small or any Gyoza > Size", Problem.rule_on_itself),
     ("Small excludes Gyoza, Brown rice or Tea", Problem.unknown_option("Brown rice")),

@@ -23,7 +23,11 @@ pub fn caption_of(part: Element) -> Text {
   part.all("caption").map(small => small.words()).join("")
 }
 
-pub fn number_of(tag: Element) -> Int { tag.words().to_int() else panic("a rule has a number") }
+pub fn says_or(link: Element) -> Bool { link.words().ends_with(" or") }
+
+pub fn number_of(link: Element) -> Int {
+  link.words().trim_suffix(" or").to_int() else panic("a rule has a number")
+}
 
 // Returns the links in the order that they're painted.
 pub fn links_in(picture: Element) -> List<Element> {
@@ -105,11 +109,13 @@ fn read_link(link: Element, boxes: [Frame]) -> Rule {
   start = trails[0].points[0]
   subject = box_above(start, boxes)
   (demand, shape): (Demand, End) = match end_at(start, link, boxes[subject]) {
+    :dot if says_or(link) => (:one_of, :arrowhead)
     :dot => (:all_of, :arrowhead)
     :bar => (:none_of, :bar)
     :arrowhead => panic("a link starts with a dot or a bar")
   }
 
+  expect says_or(link) == (demand == :one_of)
   items = trails.map(trail => {
     tip = last_of(trail.points)
     target = box_above(tip, boxes)
@@ -185,7 +191,12 @@ pub data Look {
 }
 
 pub fn look_of(part: Element) -> Look {
-  rect = part.one("rect")
+  looks = part.all("rect").map(rect => look_of_rect(rect, part))
+  expect looks == List.filled(if says_or(part) { 2 } else { 1 }, looks[0])
+  looks[0]
+}
+
+fn look_of_rect(rect: Element, part: Element) -> Look {
   Look {
     outline: hue_of(rect, "stroke"),
     fill: hue_of(rect, "fill"),

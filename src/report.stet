@@ -16,13 +16,20 @@ pub fn rule_text(rule: Rule, names: Names) -> Text {
     :any_of(group) => "any {names.group(group)}"
   })
 
-  "{names.option(rule.subject)} {rule.demand.kind} {listed(items)}"
+  list = listed(items, if rule.demand == :one_of { "or" } else { "and" })
+  "{names.option(rule.subject)} {rule.demand.kind} {list}"
 }
 
-// Gives a branch as if it were a rule of its own.
+// Gives a rule that's blamed whole, or else one branch as if it were a rule of its own.
 fn clause_text(clause: Clause, dish: Dish, names: Names) -> Text {
-  rule = Rule { ..dish.rules[clause.rule], items: [:option(clause.targets[0])] }
-  "{rule_text(rule, names)} (rule {clause.rule + 1})"
+  rule = dish.rules[clause.rule]
+  blamed = if rule.demand == :one_of {
+    rule
+  } else {
+    Rule { ..rule, items: [:option(clause.targets[0])] }
+  }
+
+  "{rule_text(blamed, names)} (rule {clause.rule + 1})"
 }
 
 // Returns the most serious entries first. Options that have the same explanation share an entry.
@@ -135,7 +142,7 @@ fn number_text(clauses: [Clause], dish: Dish, names: Names) -> Text {
 }
 
 // Returns "a", "a and b" or "a, b and c".
-fn listed(items: [Text]) -> Text {
+fn listed(items: [Text], last_word: Str = "and") -> Text {
   if items.size <= 1 { return items.join("") }
-  "{items[..items.size - 1].join(", ")} and {items[items.size - 1]}"
+  "{items[..items.size - 1].join(", ")} {last_word} {items[items.size - 1]}"
 }

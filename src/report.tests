@@ -46,6 +46,11 @@ test "a reason names only the branches to blame" {
   ]
 }
 
+test "a rule that needs one of several is named whole" {
+  expect report_on("Dish: D\nG: pick any\n a\n b\n c\na needs any G\na excludes b or c")[1]
+    == "Because a needs any G (rule 1), a excludes b (rule 2) and a excludes c (rule 2)."
+}
+
 test "a long reason gives each number once, and names the branches if only some are to blame" {
   text = "Dish: D\nG: pick 1\n a\n b\n c\n d\n e\n f\n g\n h\nH: pick any\n x\n y\n"
   expect report_on("{text}x excludes a, y and b\nx excludes c, d, e, f, g and h")[1]
@@ -78,7 +83,7 @@ const marks = ascii_set(",.()")
 // Returns the rules and limits that a sentence about a random dish gives, which it has to quote
 // rightly.
 fn causes_in(sentence: Str, dish: Dish) -> List<Cause> {
-  groups = numbers_in(sentence, "g")
+  groups = numbers_in(sentence.replace("any g", "any-g"), "g")  // An item is no limit.
   is_short = sentence.contains("ecause of ")
   var causes = List<Cause>(), first = 0
   for at, rule in dish.rules {
@@ -87,7 +92,7 @@ fn causes_in(sentence: Str, dish: Dish) -> List<Cause> {
       is_named = if is_short {
         is_numbered_in(sentence, at + 1, model.options_of(part, dish)[0])
       } else {
-        sentence.contains("{rule_text(part, Names.new(dish))} (rule {at + 1})")
+        sentence.contains("{words_for(part)} (rule {at + 1})")
       }
 
       if is_named { causes.push(:clause(Size(first + index))) }
@@ -104,6 +109,17 @@ fn causes_in(sentence: Str, dish: Dish) -> List<Cause> {
   }
 
   causes + groups.map(at => Cause.group(at))
+}
+
+fn words_for(rule: Rule) -> Text {
+  var items = Set.of(rule.items).map(item => match item {
+    :option(option) => "o{option}"
+    :any_of(group) => "any g{group}"
+  })
+
+  last = items.pop() else panic("a rule has an item")
+  list = if items.is_empty() { last } else { "{items.join(", ")} or {last}" }
+  "o{rule.subject} {if rule.demand == :none_of { "excludes" } else { "needs" }} {list}"
 }
 
 // Whether a long reason has the rule's number, either alone or for this option.

@@ -50,3 +50,18 @@ pub fn tag(text: Str, x: Int, y: Int) -> Html {
     <rect x="{x - width / 2}" y="{y - tag_height / 2}" width="{width}" height="{tag_height}" rx="{tag_height / 2}"/>{label(text, tag_font, x, y)}
     """
 }
+
+const tag_gap = 4
+
+// The room that a link's number takes, with its "or" if it needs just one of several options.
+pub fn link_tags_width(number: Int, is_choice: Bool) -> Int {
+  tag_width("{number}") + if is_choice { tag_gap + tag_width("or") } else { 0 }
+}
+
+// Draws them side by side, centered on (x, y).
+pub fn link_tags(number: Int, is_choice: Bool, x: Int, y: Int) -> Html {
+  half = link_tags_width(number, is_choice) / 2
+  var drawn = tag("{number}", x - half + tag_width("{number}") / 2, y)
+  if is_choice { drawn.add(tag("or", x + half - tag_width("or") / 2, y)) }
+  drawn
+}

@@ -4,7 +4,7 @@
 // from sockets on its bottom edge, and drop through a part of that column that's kept clear.
 import ./dish { Dish }
 import ./lettering { Font }
-import ./shapes { tag_width }
+import ./shapes { link_tags_width }
 
 pub const dish_font = Font { size: 18, is_bold: true }
 pub const group_font = Font { size: 13, is_bold: true }
@@ -43,8 +43,8 @@ fn Column.corridor(self) -> Int {
 }
 
 pub fn lay_out(dish: Dish) -> Tree {
-  // This leaves room for the widest number between the links of any two options.
-  margin = max(min_socket_margin, tag_width("{dish.rules.size}") / 2 + 1)
+  // This leaves room for the widest number, and an "or", between the links of any two options.
+  margin = max(min_socket_margin, link_tags_width(dish.rules.size, dish.has_choice()) / 2 + 1)
   var columns = List.filled(dish.options.size, Column { margin })
   for rule in dish.rules {
     columns[rule.subject].sockets += 1
