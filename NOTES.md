@@ -46,7 +46,8 @@ None.
   After `excludes` that's always "and".
 - A reason has a phrase for each branch to blame. One with more than eight causes gives each rule's
   number once, with the options of its branches unless all of them are to blame.
-- A link's number, and its "or", stand between the left option and the nearest branch on one side.
+- A link's number, and its "or", stand between the left option and the nearest branch, on a side
+  that has the number's color.
 - A group that asks for more picks than it has options is a mistake. A maximum that's too high isn't.
 - The options of a group need different names, and so do groups that are side by side. No group's or
   option's name may contain `>`, and no option's may have the word "needs" or "excludes".

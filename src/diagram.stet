@@ -18,8 +18,8 @@ pub fn draw(dish: Dish, analysis: Analysis) -> Text {
   proved require is_consistent(dish) and analysis.describes(dish)
 
   tree = lay_out(dish)
-  routes = route_rules(dish, tree)
   blames = blame_branches(dish, blame_clauses(dish.clauses.size, analysis))
+  routes = route_rules(dish, tree, blames)
   names = Names.new(dish)
   entries = report(dish, names, analysis)
   panels = draw_panels(dish, names, entries, blames.map(gravest), room: tree.width)

@@ -239,9 +239,14 @@ pub fn link_hues(picture: Element) -> List<Hue> { branch_hues(picture).map(grave
 pub fn branch_hues(picture: Element) -> List<List<Hue>> {
   links_by_number(picture).map(link => {
     trails = trails_of(link)
+    number = link.all("rect")[0].frame().center()
     for at, wire in link.all("wire") {
       hue = hue_of(wire, "stroke")
       expect hue_of(link.all("end")[at], "fill") == hue
+      if way_to(number, Trail { points: wire.strokes[0], hue }) is not none {
+        expect look_of(link).outline == hue
+      }
+
       for step in 1..wire.strokes[0].size {
         middle = svg.frame_of(wire.strokes[0][step - 1..step + 1]).center()
         sharing = trails.filter(trail => way_to(middle, trail) is not none)

@@ -1,5 +1,6 @@
 // Routes each rule beneath the tree: down from one option, along a lane, and up to each other.
 import ./dish { Dish }
+import ./marks { Blame, gravest }
 import ./tree { Tree, socket_pitch }
 
 const first_lane_drop = 36
@@ -18,11 +19,11 @@ pub data Route {
   tag_x: Int = 0,
 }
 
-// Returns a route for each rule.
-pub fn route_rules(dish: Dish, tree: Tree) -> List<Route> {
+// Returns a route for each rule. The branches' highlights only affect where its number goes.
+pub fn route_rules(dish: Dish, tree: Tree, blames: [List<Blame>]) -> List<Route> {
   var routes = plug_in(dish, tree)
   choose_lanes(edit routes, tree.height + first_lane_drop)
-  place_tags(edit routes)
+  place_tags(edit routes, blames)
   routes
 }
 
@@ -81,25 +82,38 @@ type Stretch { left: Int, right: Int }
 
 fn are_apart(a: Route, b: Stretch) -> Bool { a.right < b.left or b.right < a.left }
 
-// Returns the part of the lane between the nearest branches on each side of the subject.
-fn Route.trunk(self) -> Stretch {
-  xs = @to.map(point => point.x)
-  Stretch {
-    left: xs.filter(x => x < @from.x).max() else @from.x,
-    right: xs.filter(x => x > @from.x).min() else @from.x,
+// Returns the lane from the subject to its nearest branch, on each side that has the number's
+// color.
+fn Route.trunk(self, blames: [Blame]) -> Stretch {
+  color = gravest(blames)
+  var trunk = Stretch { left: @from.x, right: @from.x }
+  for at, tip in @to {
+    if blames[at] == color {
+      trunk = Stretch { left: min(trunk.left, tip.x), right: max(trunk.right, tip.x) }
+    }
   }
+
+  for tip in @to {
+    if tip.x < @from.x {
+      trunk.left = max(trunk.left, tip.x)
+    } else {
+      trunk.right = min(trunk.right, tip.x)
+    }
+  }
+
+  trunk
 }
 
 // Puts each number in the longest stretch of its trunk that no other route crosses.
-fn place_tags(edit routes: List<Route>) {
+fn place_tags(edit routes: List<Route>, blames: [List<Blame>]) {
   var drops = List<Point>()
   for route in routes {
     for end in [route.from] + route.to { drops.push(Point { x: end.x, y: route.lane_y }) }
   }
 
   drops.sort_by(drop => drop.x)
-  for edit route in routes {
-    trunk = route.trunk()
+  for at, edit route in routes {
+    trunk = route.trunk(blames[at])
     var start = trunk.left, longest = 0
     for drop in drops[drops.partition_point(each_drop => each_drop.x <= trunk.left)..] {
       if drop.x > trunk.right { break }

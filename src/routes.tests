@@ -6,6 +6,10 @@ fn is_under(point: Point, node: Node) -> Bool {
   point.y == node.bottom() and node.x < point.x < node.x + node.width
 }
 
+fn unblamed_routes(dish: Dish, tree: Tree) -> List<Route> {
+  route_rules(dish, tree, marks.blame_branches(dish, dish.clauses.map(_ => Blame.innocent)))
+}
+
 fn ends_of(route: Route) -> List<Point> { [route.from] + route.to }
 
 fn crosses(route: Route, other: Route, by_x: Int) -> Bool {
@@ -14,7 +18,7 @@ fn crosses(route: Route, other: Route, by_x: Int) -> Bool {
 
 test "links that can nest don't cross, and those that are apart share a lane" {
   dish = parse("Dish: D\nG: pick any\n a\n b\n c\na needs c\na needs b\nb needs c\nc excludes a")
-  routes = route_rules(dish, lay_out(dish))
+  routes = unblamed_routes(dish, lay_out(dish))
   expect routes[1].lane_y == routes[2].lane_y
   for route in routes {
     for x in route.left..=route.right { expect not routes.any(other => crosses(route, other, x)) }
@@ -24,7 +28,7 @@ test "links that can nest don't cross, and those that are apart share a lane" {
 test "a link joins its two options, and hides no box, link or number" (seed: u32) {
   dish = model.wordy_dish(seed)
   tree = lay_out(dish)
-  routes = route_rules(dish, tree)
+  routes = unblamed_routes(dish, tree)
   nodes = tree.groups + tree.options.map(option => option.node)
   expect Set.of(routes.flat_map(ends_of).map(end => end.x)).size
     == dish.rules.sum(rule => 1 + model.options_of(rule, dish).size)
