@@ -73,11 +73,11 @@ pub spec fn links_others(rule: Rule, option_count: Int, groups: [Group]) -> Bool
 
 // Returns each option that the rule's items stand for, once, in the order that they're written.
 pub fn Dish.targets(self, rule: Rule) -> List<Size> {
-  var reached = Set<Size>()
+  var reached = Set<Size>(), groups_seen = Set<Size>()
   for item in rule.items {
     match item {
       :option(option) => reached.add(option)
-      :any_of(group) => reached.extend(@groups[group].options)
+      :any_of(group) => if groups_seen.add(group) { reached.extend(@groups[group].options) }
     }
   }
 

@@ -82,9 +82,10 @@ pub fn find_order(edit searcher: Searcher, dish: Dish, question: [Limit]) -> Ans
 
   if not pay_for_setup(edit searcher, dish) { return :gave_up }
   var limits = copy question
-  limits.append(dish.clauses.map(clause_limit))
-  limits.append(dish.groups.map(group_limit))
-  limits.append(dish.groups.map(nesting_limit))
+  limits.reserve(dish.clauses.size + 2 * dish.groups.size)
+  for clause in dish.clauses { limits.push(clause_limit(clause)) }
+  for group in dish.groups { limits.push(group_limit(group)) }
+  for group in dish.groups { limits.push(nesting_limit(group)) }
   searcher.search(limits)
 }
 

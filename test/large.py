@@ -68,3 +68,15 @@ for depth in range(500):
     lines += ["  " * depth + f"G{depth}: pick 1", "  " * depth + f" o{depth}"]
 assert marks(lines)["option unavoidable"] == 500
 assert total(marks(["G: pick 11000"] + [f" o{at}" for at in range(12000)]), "option") == 12000
+
+# A list may be as long as the dish, even if every item has a rule's word, or is the whole group.
+group = ["Dietary needs: pick any"] + [f" o{at}" for at in range(20000)]
+paths = " or ".join(f"Dietary needs > o{at}" for at in range(1, 20000))
+counts = marks(group + [f"o0 needs {paths}", "o1 excludes " + ", ".join(["any Dietary needs"] * 20000)])
+assert counts["fork"] == 2, counts
+assert total(counts, "rule needs") == 19999 and total(counts, "rule excludes") == 19999, counts
+
+# Of a thousand branches, only the two to blame are red.
+counts = marks(group[:1002] + ["o0 excludes any Dietary needs", "o0 needs o7 or o900"])
+assert counts["option impossible"] == 1 and counts["option free"] == 1000, counts
+assert counts["rule excludes forbids"] == 2 and counts["rule excludes innocent"] == 998, counts
