@@ -36,12 +36,13 @@ pub data Rule { subject: Size, demand: Demand, items: List<Item> }
 // of the targets, or excludes them all.
 pub data Clause { rule: Size, subject: Size, kind: RuleKind, targets: List<Size> }
 
-// Whether the dish's options, groups, owners and rules agree with each other.
+// Whether the dish's options, groups, owners, rules and clauses agree with each other.
 pub spec fn is_consistent(dish: Dish) -> Bool {
   dish.groups.size > 0
     and is_tree(dish.options, dish.groups)
     and (every group in dish.groups { has_enough_options(group) })
-    and every rule in dish.rules { links_others(rule, dish.options.size, dish.groups) }
+    and (every rule in dish.rules { links_others(rule, dish.options.size, dish.groups) })
+    and are_clauses_of(dish.clauses, dish.rules, dish.groups)
 }
 
 // Each option is listed once, by the group that it says it's in and by no other. A group's owner is
@@ -71,10 +72,64 @@ pub spec fn links_others(rule: Rule, option_count: Int, groups: [Group]) -> Bool
   }
 }
 
+spec fn stands_for(item: Item, groups: [Group], option: Size) -> Bool {
+  match item {
+    :option(named) => named == option
+    :any_of(group) => group < groups.size and groups[group].options.has(option)
+  }
+}
+
+pub spec fn is_target(option: Size, rule: Rule, groups: [Group]) -> Bool {
+  option != rule.subject and any item in rule.items { stands_for(item, groups, option) }
+}
+
+// The clause is the whole of a rule that needs one of its targets, or one branch of any other.
+pub spec fn is_clause_of(clause: Clause, rule: Rule, groups: [Group]) -> Bool {
+  clause.subject == rule.subject
+    and clause.kind == rule.demand.kind
+    and (every option in clause.targets { is_target(option, rule, groups) })
+    and if rule.demand == :one_of {
+      every option: Size {
+        if is_target(option, rule, groups) { clause.targets.has(option) }
+      }
+    } else {
+      clause.targets.size == 1
+    }
+}
+
+// Each clause is part of its rule, and no rule has a target that its clauses leave out.
+pub spec fn are_clauses_of(clauses: [Clause], rules: [Rule], groups: [Group]) -> Bool {
+  (every clause in clauses {
+    clause.rule < rules.size and is_clause_of(clause, rules[clause.rule], groups)
+  })
+    and every at, rule in rules {
+      every option: Size {
+        if is_target(option, rule, groups) { has_branch(clauses, at, option) }
+      }
+    }
+}
+
+pub spec fn has_branch(clauses: [Clause], rule: Int, option: Size) -> Bool {
+  any clause in clauses { clause.rule == rule and clause.targets.has(option) }
+}
+
 // Returns each option that the rule's items stand for, once, in the order that they're written.
 pub fn Dish.targets(self, rule: Rule) -> List<Size> {
+  claim every option: Size { result.has(option) == is_target(option, rule, @groups) }
+
   var reached = Set<Size>(), groups_seen = Set<Size>()
-  for item in rule.items {
+  for at, item in rule.items {
+    invariant every option in reached { option == rule.subject or is_target(option, rule, @groups) }
+    invariant every group in groups_seen {
+      group < @groups.size and every option in @groups[group].options { reached.has(option) }
+    }
+
+    invariant every done in rule.items[..at] {
+      every option: Size {
+        if stands_for(done, @groups, option) { reached.has(option) }
+      }
+    }
+
     match item {
       :option(option) => reached.add(option)
       :any_of(group) => if groups_seen.add(group) { reached.extend(@groups[group].options) }
@@ -93,6 +148,9 @@ pub fn Dish.has_choice(self) -> Bool { @rules.any(rule => @is_choice(rule)) }
 
 // A rule that needs one of its targets is a single clause. Any other has a clause for each.
 pub fn Dish.add_rule(edit self, take rule: Rule) {
+  proved require are_clauses_of(@clauses, @rules, @groups)
+  claim @rules == old @rules + [old rule] and are_clauses_of(@clauses, @rules, @groups)
+
   whole = Clause {
     rule: @rules.size,
     subject: rule.subject,

@@ -15,6 +15,8 @@ pub type Reading =
 pub type Splitter { pub readonly names: Names, most_separators: Int }
 
 pub fn Splitter.new(dish: Dish) -> Splitter {
+  claim result.names.option_count() == dish.options.size
+
   in_groups = dish.groups.map(group => count_separators(group.name))
   var in_paths = List<Int>()
   for at, option in dish.options {
@@ -29,6 +31,8 @@ pub fn Splitter.new(dish: Dish) -> Splitter {
 type Arrival { start: Int, end: Int, is_only_way: Bool }
 
 pub fn Splitter.split(self, text: Str) -> Reading {
+  claim if result is :one_way(split) { split.items.size > 0 }
+
   tokens = tokens_of(text)
   finish = tokens.size + 1  // An arrival at `tokens.size` follows a separator, and lacks its item.
   var arrivals = List<Arrival?>.filled(finish + 1, none), furthest = 0

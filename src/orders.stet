@@ -1,5 +1,5 @@
 // What a valid order of a dish is, and how to ask the search for one.
-import ./dish { Dish, Group, Clause, is_consistent }
+import ./dish { Rule, is_target, Dish, Group, Clause, is_consistent }
 import ./limit { Condition, Limit, has, holds, meets, meets_all, picks }
 import ./search { Answer, Searcher }
 
@@ -31,6 +31,26 @@ pub spec fn obeys(order: [Bool], clause: Clause) -> Bool {
 pub spec fn is_valid(order: [Bool], dish: Dish) -> Bool {
   (every group in dish.groups { is_nested(order, group) and is_within_limits(order, group) })
     and every clause in dish.clauses { obeys(order, clause) }
+}
+
+// This is README.md's table of rules.
+spec fn is_allowed_by(order: [Bool], rule: Rule, groups: [Group]) -> Bool {
+  has_one = any option: Size { is_target(option, rule, groups) and has(order, option) }
+  lacks_one = any option: Size { is_target(option, rule, groups) and not has(order, option) }
+  if has(order, rule.subject) {
+    match rule.demand {
+      :all_of => not lacks_one
+      :one_of => has_one
+      :none_of => not has_one
+    }
+  }
+}
+
+// The solver only sees clauses, so all that it says of valid orders rests on this.
+pub proof fn clauses_allow_what_rules_do(order: [Bool], dish: Dish) {
+  require is_consistent(dish)
+  claim (every clause in dish.clauses { obeys(order, clause) })
+    == every rule in dish.rules { is_allowed_by(order, rule, dish.groups) }
 }
 
 // Validity goes by each group's list of options, and verdicts go by each option's own group. If

@@ -83,6 +83,7 @@ type Outline { dish: Dish, levels: List<Level> }
 spec fn Outline.is_sound(self) -> Bool {
   is_tree(@dish.options, @dish.groups)
     and @dish.rules.size == 0
+    and @dish.clauses.size == 0
     and (every level in @levels { is_in(level.node, @dish) })
     and (@dish.groups.size > 0 or (@levels.size > 0 and @levels[0].node == :dish))
     and every at, group in @dish.groups {
@@ -336,6 +337,12 @@ fn parse_rule(content: Str, dish: Dish, splitter: Splitter) -> Rule {
 }
 
 fn parse_items(text: Str, splitter: Splitter) -> (List<Item>, Split) {
+  claim if succeeds {
+    result.0.size > 0 and every item in result.0 {
+      if item is :option(option) { option < splitter.names.option_count() }
+    }
+  }
+
   if find_option(text, splitter.names) is some(option) {
     return ([:option(option)], Split { items: [text] })
   }
@@ -396,6 +403,8 @@ fn find_rule_word(words: [Str], splitter: Splitter) -> (Size, RuleKind) {
 fn is_option(words: [Str], names: Names) -> Bool { not names.matches(words.join(" ")).is_empty() }
 
 fn find_option(name: Str, names: Names) -> Size? {
+  claim if succeeds and result is some(option) { option < names.option_count() }
+
   if key_of(name).is_empty() { fail Problem.bad_rule }
   match names.matches(name) {
     [] => none
@@ -405,6 +414,8 @@ fn find_option(name: Str, names: Names) -> Size? {
 }
 
 fn find_item(item: Str, names: Names) -> Item {
+  claim if succeeds and result is :option(option) { option < names.option_count() }
+
   if find_option(item, names) is some(option) { return :option(option) }
   name = after_any(item) else panic("a split has only known items")
   match names.group_matches(name) {
