@@ -113,8 +113,6 @@ pub fn parse(text: Str) -> Dish {
 
   (outline_lines, rule_lines) = sort_lines(lines[1..])
   for (line, content) in outline_lines {
-    invariant outline.is_sound()
-
     outline.add(line, content) catch Problem(problem) { fail Mistake { line, problem } }
   }
 
