@@ -1,4 +1,6 @@
 // These tests read the diagram back from its SVG.
+import codec
+import sha256
 import ./analysis { Finding, analyze }
 import ./dish { Item, Rule }
 import ./explain { Explanation }
@@ -49,6 +51,11 @@ test "the example's mistakes are marked, and their rules are highlighted" {
   expect highlighted(svg, "forbids") == [2, 8, 9]
   expect highlighted(svg, "forces") == [3, 5, 6, 7]
   expect highlighted(svg, "innocent") == [1, 4, 10]
+}
+
+test "the example's diagram has the same bytes as before rules could have lists" {
+  expect codec.hex(sha256.sha256(svg_of(parse(ramen.utf8_lossy()))))
+    == "794c13de2da9e0f3a60432d959e82e59c4df3320bfe00b5066bf3641028ec230"
 }
 
 test "the panels give the findings, every rule and the key" {
