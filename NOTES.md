@@ -6,7 +6,7 @@ None.
 ## Rules that must always hold
 1. An option is crossed out only when no valid order can contain it.
 2. An option is marked as unavoidable only when the dish can be ordered, and never without it.
-3. The rules that are highlighted for an option really do cause its problem.
+3. The rules and branches that are highlighted for an option really do cause its problem.
 4. The numbers on a group's arc are the fewest and the most picks that a customer can really make.
 5. When the search gives up, the diagram says "undecided". It never guesses, and an option with no
    mark can really be both taken and left.

@@ -50,6 +50,35 @@ be seen:
 Any other character counts, even if it can't be seen. So letters of different alphabets that look
 alike still differ: "Corn" with a Cyrillic "о" isn't "Corn" with a Latin one.
 
+## Writing a rule
+
+The left side is one option. The right side may be a list.
+
+| Rule | An order with the left option has |
+|-|-|
+| `Dip needs Chicken, Shrimp or Tofu` | at least one of them |
+| `Set needs Rice and Soup` | all of them |
+| `Vegan excludes Pork, Egg and Butter` | none of them |
+| `Dip needs any Protein` | at least one option of that group |
+| `Plain excludes any Toppings` | no option of that group |
+
+- Items are separated by a comma, "and", "or", or a comma and then either word. Case doesn't matter.
+- An item is an option or `any GROUP`. If groups share a name, say which with a path, as in
+  `any Miso > Heat`.
+- `any GROUP` means the options directly in that group, except the left option. So Plain may itself
+  be a topping.
+- After `excludes`, all separators mean the same.
+- After `needs`, a list must have "and" or "or", and not both, and an "and" list can't have
+  `any GROUP`. Otherwise the message asks whether it needs "all or one".
+- An option that's reached twice counts once. Listing the left option, or a group with nothing else,
+  is refused, since a rule has to link different options.
+
+Names such as "Sweet and sour" are fine. If the whole right side names an option, it means that
+option. Otherwise it must split into known items in exactly one way. With several, the message says
+that it can be read in "two ways". Then write `Salt, Pepper` for the two options, or give "Salt and
+pepper" a rule of its own. With none, the message quotes the piece where the furthest reading
+stopped, up to the next separator. Each refusal exits with 1 and gives the line.
+
 ## Reading the diagram
 
 | Mark | Meaning |
@@ -60,14 +89,25 @@ alike still differ: "Corn" with a Cyrillic "о" isn't "Corn" with a Latin one.
 | Dashed violet, "undecided" | The search reached its limit. |
 | The tag on an arc | The fewest and the most picks in any valid order that offers the group. It says "really" if that's narrower than written, and `?` for a number that's undecided. |
 
+A rule has one number and one link, with a branch to each option. A link that needs just one of
+several options is labelled "or", and is blamed whole. Any other list is blamed branch by branch:
+only the branches to blame are colored, and a reason names only those. The number, and any stretch
+that branches share, take the gravest of their colors: red, then amber, then violet.
+
 ## What's proved, and what's only tested
 
 These are proved for every file and every limit, whenever a diagram is made.
 
 **The dish that's read** agrees with itself. Each option is in exactly one group, nothing is nested
 in itself, each group has options enough for its minimum and no maximum below that, and each rule
-links two different options of the dish. No valid order has an option without the one that it's
-nested in. The command only solves and draws such a dish, and only with answers that are true of it.
+links an option of the dish to at least one other. No valid order has an option without the one that
+it's nested in. The command only solves and draws such a dish, and only with answers that are true
+of it.
+
+**A rule, once it's read,** allows exactly the orders that the table in "Writing a rule" says. Which
+items its words name, and which row they mean, is only tested.
+
+In the next two lists, each branch of a rule that's blamed branch by branch counts as a rule.
 
 **The solver's answers:**
 - An option that it calls impossible is in no valid order.
@@ -93,13 +133,15 @@ every rule in violet. They don't rule out a crash either: indexes and arithmetic
 time. The rest is only tested, on examples and on random dishes of up to 30 options:
 - **Reading.** A dish that's written out, in any of the format's styles, reads back as the same dish.
   Line ends and invisible characters, put anywhere in such files, do just what "Writing a dish" says.
+  Splitting a list agrees with a model that tries every split.
 - **Solving.** Against a model that tries every order, small dishes are settled, no reason names a
-  group that it could spare, and no further reason is left out.
+  group that it could spare, and no further reason is left out. Writing a list out as separate rules
+  changes no mark, arc or color.
 - **The picture.** Following its lines from box to box gives back the dish, with its limits, its
-  arrows and its rules' numbers. With the style sheet applied, its marks, arcs and highlights agree
-  with the model on small dishes.
+  arrows, its branches, its "or" labels and its rules' numbers. With the style sheet applied, its
+  marks, arcs and highlights agree with the model on small dishes, branch by branch.
 - **The panels.** The list of rules and the key agree with the picture, and the findings are true.
-- **The layout.** Everything is on the page, and no box, link, number or word hides another.
+- **The layout.** Everything is on the page, and no box, link, label or word hides another.
 
 The tests read the SVG with a small viewer of their own, and measure words by the program's own
 estimate. Where Chromium is installed, a script checks that names fit their boxes in its fonts, for
