@@ -57,7 +57,7 @@ pub fn Problem.message(self) -> Text {
       "several options are called \"{name}\", so say which, as in \"{example}\""
     :ambiguous_group(name, example) =>
       "several groups are called \"{name}\", so say which, as in \"any {example}\""
-    :ambiguous_list => "this rule can be read in two ways, so use paths, or change a name"
+    :ambiguous_list => "this rule can be read in two ways, so reword it, or change a name"
     :all_or_one =>
       "does it need all or one of these? Use only \"and\" for all, or only \"or\" for one. "
         + "An \"and\" list can't have \"any\""
