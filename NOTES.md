@@ -1,7 +1,10 @@
 # Notes
 
 ## Open questions about the spec
-None.
+- What should `--check` do when the search leaves an option undecided? Its ticket only gives 4 for
+  "can never be ordered" and 0 for "they all can", and either would be a guess (rule 5). For now,
+  each such option gets a line, "Ramen: Kimchi is undecided", and the exit code is 5 unless another
+  option is impossible. So a script that only passes 0 holds the dish back.
 
 ## Rules that must always hold
 1. An option is crossed out only when no valid order can contain it.
@@ -9,7 +12,8 @@ None.
 3. The rules and branches that are highlighted for an option really do cause its problem.
 4. The numbers on a group's arc are the fewest and the most picks that a customer can really make.
 5. When the search gives up, the diagram says "undecided". It never guesses, and an option with no
-   mark can really be both taken and left.
+   mark can really be both taken and left. `--check` doesn't guess either: it only exits with 0 if
+   every option is known to be in some valid order.
 6. Every option and every rule is drawn, and no box, link or label hides another.
 7. No rule is silently lost because of the way the line before it ends.
 8. Changing all of a file's line ends to LF, to CRLF or to CR, or adding dropped characters anywhere
@@ -18,6 +22,10 @@ None.
 10. Writing an "and" or `excludes` list out as separate rules changes no mark and no arc, where the
     search settles both.
 11. A dish that was accepted before rules could have lists still gives the same diagram.
+12. `--check` calls an option impossible, unavoidable or forced exactly when the diagram does.
+13. The diagram that's saved with `--check` is the same as without it.
+14. A dish with no branching `excludes` link gives the same diagram as before such links had a
+    circle at the left option.
 
 ## Other rules that a user would notice
 - A group shows both what staff wrote and what the rules leave. Its box has what was written, and its
@@ -63,3 +71,10 @@ None.
 - The kept characters (U+200C, U+200D and U+FE00–FE0F) are also passed over in an indent, around a
   comment's `#`, and in the format's own words and numbers. A name with nothing else is missing.
 - `--out` is refused if it's the dish's file, or has the same bytes, even if the dish is piped in.
+- `--check` is only about options. If they're all settled, a group's undecided picks get no line and
+  don't change the exit code.
+- `--check -o -` is refused before the dish is read. Only `-` is refused: `-o /dev/stdout` prints the
+  diagram and then the lines.
+- `--check` saves the diagram first, and then prints. If the lines can't be written, it exits with 3.
+- An `excludes` link that reaches only one option, as `Vegan excludes Egg, Egg` does, isn't
+  branching, and has a bar at both ends.
