@@ -96,7 +96,12 @@ fn reference(edit rng: random.Rng, dish: Dish, option: Size) -> Text {
   path_to(dish, option).join(one_of(edit rng, [" > ", ">"]))
 }
 
-pub fn has_namesake(dish: Dish, option: Size) -> Bool {
+pub fn option_label(dish: Dish, option: Size) -> Text {
+  if not has_namesake(dish, option) { return dish.options[option].name }
+  path_to(dish, option).join(" > ")
+}
+
+fn has_namesake(dish: Dish, option: Size) -> Bool {
   dish.options.count(other => other.name == dish.options[option].name) > 1
 }
 

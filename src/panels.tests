@@ -51,11 +51,6 @@ fn rows_of(panel: Element) -> List<Row> {
   rows
 }
 
-fn label_of(dish: Dish, option: Size) -> Text {
-  if not outline.has_namesake(dish, option) { return dish.options[option].name }
-  outline.path_to(dish, option).join(" > ")
-}
-
 fn expect_rules_listed(dish: Dish, page: Element) {
   links = links_by_number(picture_in(page))
   rows = rows_under(page, "Rules")
@@ -63,14 +58,14 @@ fn expect_rules_listed(dish: Dish, page: Element) {
   for at, rule in dish.rules {
     word = if rule.demand.kind == :needs { "needs" } else { "excludes" }
     items = Set.of(rule.items).keys().map(item => match item {
-      :option(option) => label_of(dish, option)
+      :option(option) => outline.option_label(dish, option)
       :any_of(group) => "any {outline.group_label(dish, group)}"
     })
 
     last_word = if rule.demand == :one_of { "or" } else { "and" }
     last = items.size - 1
     list = if last == 0 { items[0] } else { "{items[..last].join(", ")} {last_word} {items[last]}" }
-    expect rows[at].words == "{label_of(dish, rule.subject)} {word} {list}"
+    expect rows[at].words == "{outline.option_label(dish, rule.subject)} {word} {list}"
     expect rows[at].icon.words() == "{picture.number_of(links[at])}"
       and look_of(rows[at].icon) == look_of(links[at])
   }

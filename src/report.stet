@@ -36,23 +36,18 @@ fn clause_text(clause: Clause, dish: Dish, names: Names) -> Text {
 pub fn report(dish: Dish, names: Names, analysis: Analysis) -> List<Entry> {
   var entries = List<Entry>()
   for verdict in [Verdict.impossible, Verdict.unavoidable, Verdict.implied] {
-    var alike = Map<(Finding, Size?), List<Text>>()
+    var alike = Map<(Finding, Size?), List<Size>>()
     for option, finding in analysis.findings {
       if finding.verdict != verdict { continue }
       parent = if verdict == :implied { dish.parent(option) } else { none }
-      alike.get_or_insert((finding, parent), []).push(names.option(option))
+      alike.get_or_insert((finding, parent), []).push(option)
     }
 
-    for (finding, parent), options in alike {
-      is_or_are = if options.size == 1 { "is" } else { "are" }
-      heading = if parent is some(owner) {
-        "{listed(options)} can't be left out once {names.option(owner)} is picked"
-      } else if verdict == :unavoidable {
-        "{listed(options)} {is_or_are} in every order"
-      } else if options.size == dish.options.size and has_no_order(analysis) {
+    for (finding, _), options in alike {
+      heading = if options.size == dish.options.size and has_no_order(analysis) {
         "This dish can never be ordered"
       } else {
-        "{listed(options)} can never be ordered"
+        verdict_text(verdict, options, dish, names)
       }
 
       entries.push(Entry { verdict, heading, details: explanation_text(finding, dish, names) })
@@ -68,6 +63,22 @@ pub fn report(dish: Dish, names: Names, analysis: Analysis) -> List<Entry> {
   }
 
   entries
+}
+
+// Says that the options have this mark. If it's `implied`, they're all nested in the same option.
+pub fn verdict_text(verdict: Verdict, options: [Size], dish: Dish, names: Names) -> Text {
+  subjects = listed(options.map(option => names.option(option)))
+  is_or_are = if options.size == 1 { "is" } else { "are" }
+  match verdict {
+    :impossible => "{subjects} can never be ordered"
+    :unavoidable => "{subjects} {is_or_are} in every order"
+    :implied => {
+      parent = dish.parent(options[0]) else panic("only a nested option is implied")
+      "{subjects} can't be left out once {names.option(parent)} is picked"
+    }
+    :undecided => "{subjects} {is_or_are} undecided"
+    :free => panic("a free option has no mark")
+  }
 }
 
 // The first group is never nested, so any valid order would offer it.
