@@ -6,14 +6,39 @@ options that can never be ordered, marks those that are secretly compulsory, and
     stet build -o tmp/menu-diagram
     tmp/menu-diagram examples/ramen.dish -o tmp/ramen.svg
     tmp/menu-diagram --limit 15000 < examples/ramen.dish > tmp/hurried.svg
+    tmp/menu-diagram --check examples/ramen.dish
 
 `--limit` is the most steps to spend testing options and groups. The default settles a typical dish
 of a thousand options at once, and gives up on a hard one after a few seconds. A dish of about 50
 options can get "undecided" if it calls for counting: with 25 pairs of toppings that exclude each
 other, and a "None" that excludes them all, the most picks are undecided.
 
-The exit code is 0 if a diagram was made, whatever it shows, 1 for a mistake in the dish, 2 for a
-wrong argument or a file that can't be read, and 3 if the diagram can't be written.
+Without `--check`, the exit code is 0 if a diagram was made, whatever it shows. With or without it,
+it's 1 for a mistake in the dish, 2 for a wrong argument or a file that can't be read, and 3 if the
+output can't be written.
+
+## Checking a dish
+
+`--check` prints text in place of the diagram, so that a script can hold back the bad dishes. Each
+option that the diagram would mark gets a line, in the order of the file:
+
+    Ramen: Kimchi can never be ordered
+    Ramen: Nori is in every order
+    Ramen: Hot can't be left out once Miso is picked
+    Ramen: Egg is undecided
+
+Options that share a name are given with their paths. A dish with nothing to report gets one line:
+
+    Ramen: every option can be ordered, and none is forced
+
+| Exit code | Meaning |
+|-|-|
+| 0 | Every option can be ordered. Some may be unavoidable or forced, since that may be deliberate. |
+| 4 | An option can never be ordered. |
+| 5 | No option was found to be impossible, but one is undecided. A higher `--limit` may settle it. |
+
+With `-o`, the diagram is saved as well, whatever the check finds. `-o -` is refused with 2, since
+only one of the two can be printed. After any failure, no lines are printed.
 
 ## Writing a dish
 

@@ -1,16 +1,19 @@
-// menu-diagram [FILE] [-o SVG] [--limit STEPS]
+// menu-diagram [FILE] [-o SVG] [--check] [--limit STEPS]
 import cli
 import io
 import system
 import ./analysis { analyze }
+import ./check
 import ./diagram
 import ./parse { parse }
 
 // Draws a dish's choices and rules as SVG, and marks the options that are impossible or
-// unavoidable.
+// unavoidable. --check prints a line for each impossible, unavoidable, forced or undecided option.
+// It exits with 4 if one can never be ordered, or else 5 if one is undecided, or else 0.
 data Options {
   file: cli.FileOrDash?,        // the dish, or else standard input
   out: cli.FileOrDash?,         // save the diagram here, instead of printing it
+  check: Bool,                  // print those lines instead of the diagram, which -o still saves
   limit: Size = 1_000_000_000,  // the most steps to spend testing options and groups
 }
 
@@ -43,6 +46,10 @@ fn has_contents(path: Path, contents: [u8]) -> Bool {
 
 fn main() -> u8 {
   options = cli.read<Options>("menu-diagram") catch e { return cli.report(e) }
+  if options.check and options.out is some(out) and out.path() is none {
+    return report_error(2, "--check can't be used with -o -, since only one of them can be printed")
+  }
+
   input = io.reader_or_stdin(options.file?.path()).read_all() catch e {
     return report_error(2, "{e}")
   }
@@ -52,13 +59,20 @@ fn main() -> u8 {
     return report_error(1, "line {e.line}: {e.problem.message()}")
   }
 
-  svg = diagram.draw(dish, analyze(dish, options.limit))
-  save_diagram(options, input, svg) catch e {
-    return match e {
-      WouldOverwrite(_) => report_error(2, "--out would overwrite the dish's file")
-      io.Error(reason) => report_error(3, "couldn't write the diagram: {reason}")
+  analysis = analyze(dish, options.limit)
+  if not options.check or options.out is not none {
+    save_diagram(options, input, diagram.draw(dish, analysis)) catch e {
+      return match e {
+        WouldOverwrite(_) => report_error(2, "--out would overwrite the dish's file")
+        io.Error(reason) => report_error(3, "couldn't write the diagram: {reason}")
+      }
     }
   }
 
-  0
+  if not options.check { return 0 }
+  io.write_stdout(check.lines(dish, analysis)) catch e {
+    return report_error(3, "couldn't write the check's lines: {e}")
+  }
+
+  check.exit_code(analysis)
 }

@@ -36,5 +36,15 @@ expect_text err "couldn't write the diagram"
 expect_exit 2 "$PROGRAM" missing
 expect_text err 'no such file or folder'
 
+printf 'Miso needs Shio\n' | cat soup.dish - > bad.dish
+expect_exit 4 "$PROGRAM" --check bad.dish -o bad.svg
+printf 'Soup: Miso can never be ordered\nSoup: Shio is in every order\n' | diff - out
+"$PROGRAM" bad.dish | diff bad.svg -
+
+# A check whose lines are lost doesn't pass.
+expect_exit 3 sh -c '"$PROGRAM" --check soup.dish > /dev/full'
+expect_text err "couldn't write the check's lines"
+
 expect_exit 0 "$PROGRAM" --help
 expect_text out usage
+expect_text out '--check  '
