@@ -119,6 +119,10 @@ several options is labelled "or", and is blamed whole. Any other list is blamed 
 only the branches to blame are colored, and a reason names only those. The number, and any stretch
 that branches share, take the gravest of their colors: red, then amber, then violet.
 
+An `excludes` link is dashed, with a bar at each end. If it has several branches, the left option's
+end has a circle instead, and that dish's key explains it: `Vegan excludes Chicken and Shrimp` doesn't
+say that Chicken excludes Shrimp.
+
 ## What's proved, and what's only tested
 
 These are proved for every file and every limit, whenever a diagram is made.
@@ -163,8 +167,8 @@ time. The rest is only tested, on examples and on random dishes of up to 30 opti
   group that it could spare, and no further reason is left out. Writing a list out as separate rules
   changes no mark, arc or color.
 - **The picture.** Following its lines from box to box gives back the dish, with its limits, its
-  arrows, its branches, its "or" labels and its rules' numbers. With the style sheet applied, its
-  marks, arcs and highlights agree with the model on small dishes, branch by branch.
+  arrows, its circles, its branches, its "or" labels and its rules' numbers. With the style sheet
+  applied, its marks, arcs and highlights agree with the model on small dishes, branch by branch.
 - **The panels.** The list of rules and the key agree with the picture, and the findings are true.
 - **The layout.** Everything is on the page, and no box, link, label or word hides another.
 

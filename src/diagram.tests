@@ -372,3 +372,28 @@ test "names with separators get one branch each, and a group's own option gets n
   expect links_by_number(picture).map(link => link.words()) == ["1", "2 or"]
   expect picks_in(picture) == ["really 0–2", "0–1"]
 }
+
+const diets = "Dish: Bowl\nProtein: pick any\n Chicken\n Shrimp\nDiet: pick any\n Vegan\n Halal\n"
+  + "Extras: pick any\n Egg\n"
+
+test "an exclusion has a circle at its left option just when it has several branches" {
+  (rule, ends): (Str, List<picture.End>) = each(
+    ("Vegan excludes Chicken, Shrimp and Egg", [:bar, :bar, :circle, :bar]),
+    ("Chicken excludes any Diet", [:circle, :bar, :bar]),
+    ("Vegan excludes Egg", [:bar, :bar]),
+    ("Vegan excludes Egg, Egg", [:bar, :bar]),
+    ("Vegan excludes any Diet", [:bar, :bar]),
+    ("Egg needs Chicken and Halal", [:arrowhead, :arrowhead, :dot]),
+  )
+
+  page = page_of(parse(diets + rule))
+  expect picture.ends_of(links_by_number(picture_in(page))[0]) == ends
+  expect page.words().contains("circle") == ends.has(:circle)
+}
+
+test "a dish with lists but no branching exclusion has the same bytes as before the circle" {
+  rules = "Egg needs Chicken or Shrimp\nHalal needs Chicken and Egg\nVegan excludes Egg, Egg\n"
+    + "Chicken excludes any Protein\n"
+  expect codec.hex(sha256.sha256(svg_of(parse(diets + rules))))
+    == "d05136612c050e35cc5c8733a95b2df07b73e384b2fb7efb045e085ffdfcacb7"
+}

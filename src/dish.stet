@@ -146,6 +146,10 @@ pub fn Dish.is_choice(self, rule: Rule) -> Bool {
 
 pub fn Dish.has_choice(self) -> Bool { @rules.any(rule => @is_choice(rule)) }
 
+pub fn Dish.is_branching_exclusion(self, rule: Rule) -> Bool {
+  rule.demand == :none_of and @targets(rule).size > 1
+}
+
 // A rule that needs one of its targets is a single clause. Any other has a clause for each.
 pub fn Dish.add_rule(edit self, take rule: Rule) {
   proved require are_clauses_of(@clauses, @rules, @groups)

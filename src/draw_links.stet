@@ -28,7 +28,7 @@ fn draw_link(tags: Html, kind: RuleKind, blames: [Blame], route: Route) -> Html 
   for rank, at in reverse gravest_first {
     (start, end) = match kind {
       :needs => (dot(from), arrowhead(to[at]))
-      :excludes => (bar(from), bar(to[at]))
+      :excludes => (if to.size > 1 { circle(from) } else { bar(from) }, bar(to[at]))
     }
 
     gap: Html = if rank == to.size - 1 { path("gap", gap_path(route)) } else { "" }
@@ -77,5 +77,6 @@ fn path(class: Str, steps: Str) -> Html { "<path class=\"{class}\" d=\"{steps}\"
 // These return the outlines of a link's ends, just below the point.
 
 fn dot(at: Point) -> Text { "M{at.x - 3} {at.y}a3 3 0 0 0 6 0Z" }
+fn circle(at: Point) -> Text { "M{at.x} {at.y + 2}a5 5 0 0 0 0 10a5 5 0 0 0 0 -10Z" }
 fn arrowhead(at: Point) -> Text { "M{at.x} {at.y + 1}l5 11h-10Z" }
 fn bar(at: Point) -> Text { "M{at.x - 5} {at.y + 3}h10v4h-10Z" }

@@ -53,7 +53,7 @@ pub fn draw_panels(
   var whole = Panel { width: -panel_gap }
   for panel in [findings_panel(entries)]
       + rule_panels(dish, names, blames, columns)
-      + [key_panel(dish.has_choice())] {
+      + [key_panel(dish)] {
     whole.parts.push("<g transform='translate({whole.width + panel_gap} 0)'>{panel.parts}</g>\n")
     whole.width += panel_gap + panel.width
     whole.height = max(whole.height, panel.height)
@@ -92,7 +92,7 @@ fn rule_panels(dish: Dish, names: Names, blames: [Blame], columns: Int) -> List<
   panels
 }
 
-fn key_panel(has_choice: Bool) -> Panel {
+fn key_panel(dish: Dish) -> Panel {
   needs: Html = "<g class='rule needs'><path class='wire' d='M-15 0H8'/><path class='end' d='M15 0l-11 5v-10Z'/></g>"
   excludes: Html = "<g class='rule excludes'><path class='wire' d='M-13 0H13'/><path class='end' d='M-15 -5h4v10h-4ZM11 -5h4v10h-4Z'/></g>"
   var rows: List<(Html, Text)> = [
@@ -103,12 +103,18 @@ fn key_panel(has_choice: Bool) -> Panel {
     (needs, "Needs the option that it points to"),
   ]
 
-  if has_choice {
+  if dish.has_choice() {
     rows.push((rule_tag("or", :innocent), "Needs at least one of those it points to"))
   }
 
+  rows.push((excludes, "Can't be ordered together"))
+  if dish.rules.any(rule => dish.is_branching_exclusion(rule)) {
+    icon: Html = "<g class='rule excludes'><path class='wire' d='M-7 0H13'/><path class='end' d='M-10 -5a5 5 0 0 0 0 10a5 5 0 0 0 0 -10ZM11 -5h4v10h-4Z'/></g>"
+    words = "The option at the circle excludes each one at a bar. Those needn't exclude each other"
+    rows.push((icon, words))
+  }
+
   rows += [
-    (excludes, "Can't be ordered together"),
     (rule_tag("#", :forbids), "Rule that makes an option impossible"),
     (rule_tag("#", :forces), "Rule that forces an option"),
     (rule_tag("#", :suspected), "Rule that may be to blame (undecided)"),

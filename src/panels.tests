@@ -135,6 +135,14 @@ test "the key explains \"or\" just when a link has it" (seed: u32) {
   expect rows.all(row => row.words.starts_with("Needs at least one of"))
 }
 
+test "the key explains the circle just when a link has one" (seed: u32) {
+  page = page_of(model.random_dish(seed))
+  has_circle = links_by_number(picture_in(page)).any(link => picture.ends_of(link).has(:circle))
+  rows = rows_under(page, "Key").filter(row => row.words.contains("circle"))
+  expect rows.size == if has_circle { 1 } else { 0 }
+  expect rows.all(row => is_dashed(row.icon.one("wire")) and ends_of(row.icon) == [:circle, :bar])
+}
+
 fn ends_of(icon: Element) -> List<picture.End> {
   wire = icon.one("wire").frame()
   beyond = Point { x: wire.right + 20.0, y: wire.top }

@@ -90,10 +90,12 @@ fn read_limits(caption: Str) -> (Size, Size?) {
 
 fn count(digits: Str) -> Size { Size(digits.to_int() else panic("{digits} is a number")) }
 
-pub type End = dot | arrowhead | bar
+pub type End = dot | arrowhead | bar | circle
 
-// An arrowhead has one corner at its tip, which has to be nearer than the others to `target`.
+// An arrowhead has one corner at its tip, which has to be nearer than the others to `target`. A
+// circle is two curves, there and back.
 pub fn end_shape(corners: [Point], target: Point) -> End {
+  if corners is [start, _, end] and start == end { return :circle }
   match corners.map(corner => (corner.x - target.x).hypot(corner.y - target.y)).sorted_by(d => d) {
     [_, _] => :dot
     [tip, second, third] if tip < second and second == third => :arrowhead
@@ -102,8 +104,9 @@ pub fn end_shape(corners: [Point], target: Point) -> End {
   }
 }
 
-// An arrow starts at the option that needs the others. An exclusion looks the same from each end,
-// so it's read from where its wire starts. The items are from left to right.
+// An arrow starts at the option that needs the others, and a circle is at the one that excludes
+// several. An exclusion of one looks the same from each end, so it's read from where its wire
+// starts. The items are from left to right.
 fn read_link(link: Element, boxes: [Frame]) -> Rule {
   trails = trails_of(link)
   start = trails[0].points[0]
@@ -111,8 +114,9 @@ fn read_link(link: Element, boxes: [Frame]) -> Rule {
   (demand, shape): (Demand, End) = match end_at(start, link, boxes[subject]) {
     :dot if says_or(link) => (:one_of, :arrowhead)
     :dot => (:all_of, :arrowhead)
-    :bar => (:none_of, :bar)
-    :arrowhead => panic("a link starts with a dot or a bar")
+    :bar if trails.size == 1 => (:none_of, :bar)
+    :circle if trails.size > 1 => (:none_of, :bar)
+    else => panic("a link starts with the shape for its kind")
   }
 
   expect says_or(link) == (demand == :one_of)
@@ -165,6 +169,14 @@ fn end_at(tip: Point, link: Element, box: Frame) -> End {
       .filter(shape => svg.frame_of(shape).touches(spot))
     else panic("each end of a wire has one shape")
   end_shape(corners, Point { x: tip.x, y: box.bottom })
+}
+
+// Returns the shapes at the ends of a link's wires, from left to right.
+pub fn ends_of(link: Element) -> List<End> {
+  link.all("end")
+    .flat_map(end => end.strokes)
+    .sorted_by(corners => svg.frame_of(corners).left)
+    .map(corners => end_shape(corners, Point { x: svg.frame_of(corners).center().x, y: 0.0 }))
 }
 
 fn box_above(point: Point, boxes: [Frame]) -> Size {
