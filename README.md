@@ -125,7 +125,7 @@ say that Chicken excludes Shrimp.
 
 ## What's proved, and what's only tested
 
-These are proved for every file and every limit, whenever a diagram is made.
+These are proved for every file and every limit, whenever a diagram is made or a dish is checked.
 
 **The dish that's read** agrees with itself. Each option is in exactly one group, nothing is nested
 in itself, each group has options enough for its minimum and no maximum below that, and each rule
@@ -157,6 +157,10 @@ In the next two lists, each branch of a rule that's blamed branch by branch coun
   impossible, and wouldn't without it. The same goes for each amber rule and a gold option. If the
   dish can't be ordered at all, a red rule may be needed for that instead.
 
+**The exit code that's chosen for `--check`** is 0 only if every option is in some valid order, and 4
+only if one is in none. It's 4 exactly when the solver calls an option impossible, and 0 exactly when
+it calls none impossible or undecided.
+
 The proofs stop there. They would allow every file to be refused, "undecided" for everything, or
 every rule in violet. They don't rule out a crash either: indexes and arithmetic are checked at run
 time. The rest is only tested, on examples and on random dishes of up to 30 options:
@@ -170,6 +174,8 @@ time. The rest is only tested, on examples and on random dishes of up to 30 opti
   arrows, its circles, its branches, its "or" labels and its rules' numbers. With the style sheet
   applied, its marks, arcs and highlights agree with the model on small dishes, branch by branch.
 - **The panels.** The list of rules and the key agree with the picture, and the findings are true.
+- **The check.** Its lines agree with the model on small dishes, and with the picture at high and low
+  limits. On examples, the command prints them, exits with the chosen code and saves the same diagram.
 - **The layout.** Everything is on the page, and no box, link, label or word hides another.
 
 The tests read the SVG with a small viewer of their own, and measure words by the program's own
