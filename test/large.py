@@ -17,6 +17,14 @@ def marks(lines):
     return collections.Counter(element.get("class") for element in picture.iter(group))
 
 
+def check(lines):
+    """Returns the exit code and the lines of --check."""
+    text = "\n".join(["Dish: Test"] + lines)
+    run = subprocess.run([os.environ["PROGRAM"], "--check"], input=text.encode(), capture_output=True)
+    assert not run.stderr, run.stderr
+    return run.returncode, run.stdout.decode().splitlines()
+
+
 def total(counts, kind):
     return sum(count for name, count in counts.items() if name and name.startswith(kind))
 
@@ -51,6 +59,7 @@ assert marks([pasted]) == counts
 lines = ["Base: pick 1", " o0", "G: pick any"] + [f" o{at}" for at in range(1, 30000)]
 lines += [f"o{at} needs o{at + 1}" for at in range(9999)] + ["o9999 excludes o0"]
 assert marks(lines)["option impossible"] == 30000
+assert check(lines) == (4, [f"Test: o{at} can never be ordered" for at in range(30000)])
 
 # Twelve bowls can't have different sauces out of eleven, but the search can't show that in time.
 lines = []
@@ -61,6 +70,8 @@ for bowl in range(12):
         lines += [f"s{sauce}b{bowl} excludes s{sauce}b{earlier}" for earlier in range(bowl)]
 counts = marks(lines)
 assert counts["option undecided"] == 132 and counts["picks undecided"] == 12, counts
+undecided = [f"Test: s{sauce}b{bowl} is undecided" for bowl in range(12) for sauce in range(11)]
+assert check(lines) == (5, undecided)
 
 # Deep nesting, and a group that takes the search about as deep as the default limit lets it go.
 lines = []
