@@ -125,18 +125,19 @@ say that Chicken excludes Shrimp.
 
 ## What's proved, and what's only tested
 
-These are proved for every file and every limit, whenever a diagram is made or a dish is checked.
+The proofs cover the steps between reading and drawing: the dish as it was read, the solver's answers,
+and the choice of highlights and of `--check`'s exit code. They hold for every dish and every limit.
+That the dish is what the file says, and that the picture, the printed lines and the command's exit
+code show those answers, is only tested.
 
 **The dish that's read** agrees with itself. Each option is in exactly one group, nothing is nested
 in itself, each group has options enough for its minimum and no maximum below that, and each rule
 links an option of the dish to at least one other. No valid order has an option without the one that
-it's nested in. The command only solves and draws such a dish, and only with answers that are true
-of it.
+it's nested in.
 
-**A rule, once it's read,** allows exactly the orders that the table in "Writing a rule" says. Which
-items its words name, and which row they mean, is only tested.
+**A rule, once it's read,** allows exactly the orders that the table in "Writing a rule" says.
 
-In the next two lists, each branch of a rule that's blamed branch by branch counts as a rule.
+In the next two lists, each branch of an "and" or `excludes` rule counts as a rule of its own.
 
 **The solver's answers:**
 - An option that it calls impossible is in no valid order.
@@ -150,20 +151,23 @@ In the next two lists, each branch of a rule that's blamed branch by branch coun
   are enough to cause that by themselves.
 
 **The choice of rules to highlight:**
-- If every rule that isn't highlighted were deleted, no crossed-out option could be ordered and no
-  gold one could be left out where it's forced. For an option whose reasons weren't cut short, the
-  violet rules could go too, and for a crossed-out one so could the amber rules.
-- Each red rule is one of a set of rules that, with the groups' limits, makes a crossed-out option
-  impossible, and wouldn't without it. The same goes for each amber rule and a gold option. If the
-  dish can't be ordered at all, a red rule may be needed for that instead.
+- The highlighted rules, with the groups' limits, are enough to cause every cross and every gold or
+  pale gold mark. Unless the search for an option's reasons reached its limit, the red rules are
+  enough for a cross, and the red and amber ones for a gold or pale gold mark.
+- Each red rule plays a part: it's one of a set of rules that, with the groups' limits, makes an
+  option or the whole dish impossible to order, and wouldn't without it. In the same way, each amber
+  rule plays a part in forcing an option.
 
-**The exit code that's chosen for `--check`** is 0 only if every option is in some valid order, and 4
-only if one is in none. It's 4 exactly when the solver calls an option impossible, and 0 exactly when
-it calls none impossible or undecided.
+**The choice of `--check`'s exit code:**
+- It's 0 exactly when the solver calls no option impossible or undecided. Then every option is in some
+  valid order.
+- It's 4 exactly when the solver calls an option impossible.
 
-The proofs stop there. They would allow every file to be refused, "undecided" for everything, or
-every rule in violet. They don't rule out a crash either: indexes and arithmetic are checked at run
-time. The rest is only tested, on examples and on random dishes of up to 30 options:
+The proofs would still allow every file to be refused, "undecided" for everything, or every rule in
+violet. They don't say that removing the highlighted rules cures a problem. Nor do they rule out a
+crash: indexes and arithmetic are checked at run time.
+
+These are only tested, on examples and on random dishes of up to 30 options:
 - **Reading.** A dish that's written out, in any of the format's styles, reads back as the same dish.
   Line ends and invisible characters, put anywhere in such files, do just what "Writing a dish" says.
   Splitting a list agrees with a model that tries every split.
