@@ -157,6 +157,19 @@ test "however the dish is given, its file is never replaced by the diagram" with
   })
 }
 
+const vegan_bowl = "Dish: Bowl\nProtein: pick 1\n  Chicken\n  Shrimp\nDiet: pick any\n  Vegan\n"
+
+test "another dish's file isn't replaced either" with scenarios {
+  with_tool(() => {
+    write_file("a.dish", vegan_bowl)
+    write_file("b.dish", "\u{feff}# Winter menu\r\n\r\ndish: Soup\r\nBroth: pick 1\r\n  Miso\r\n")
+    result = run_command("--check -o b.dish a.dish")
+    expect result.exit_code == 2 and result.stdout == "" and result.stderr.contains("overwrite")
+    expect run_command("--check b.dish")
+      == CommandResult { stdout: "Soup: Miso is in every order\n" }
+  })
+}
+
 test "any other file is replaced, even one that's as long as the dish" with scenarios {
   file = each("", "soup.dish")
   before = each("", "x".repeat(soup.size), soup + "\n")
