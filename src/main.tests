@@ -1,5 +1,8 @@
 // These tests run the real main on a simulated machine.
-import server/scenarios { CommandResult, check_all_or_nothing, read_file, run_command, write_file }
+import random
+import server/scenarios {
+  CommandResult, check_all_or_nothing, read_file, read_file_bytes, run_command, write_file,
+}
 
 const ramen: [u8] = embed "../examples/ramen.dish"
 const soup = "Dish: Soup\nBroth: pick 1\n Miso\n Shio\n"
@@ -167,6 +170,44 @@ test "another dish's file isn't replaced either" with scenarios {
     expect result.exit_code == 2 and result.stdout == "" and result.stderr.contains("overwrite")
     expect run_command("--check b.dish")
       == CommandResult { stdout: "Soup: Miso is in every order\n" }
+  })
+}
+
+fn one_of(edit rng: random.Rng, texts: [Str]) -> Text { texts[rng.below(texts.size)] }
+
+// Returns blank lines and comments, and then a line that gives a dish's name, or doesn't.
+fn opening_lines(edit rng: random.Rng, is_dish: Bool) -> List<u8> {
+  long_comment = "# " + "麺".repeat(rng.below(5000))
+  ignored = ["", " \t", "\u{200d}", "#", " # Dish: Old", "# Cr?me", "# \u{c}", long_comment]
+  titles = ["Dish: Soup", "dish:Cr?me", " DISH : a: b", "Di\u{ad}sh\u{fe0f}: 麺", "Dish: a\u{0}"]
+  others = ["<svg>", "Dish:", "Dish: \u{200d}", "Dish", "Dishes: Soup", "#1 Dish: Soup", "?\u{0}"]
+
+  line_end = one_of(edit rng, ["\n", "\r\n", "\r"])
+  var text = one_of(edit rng, ["", "\u{feff}"])
+  for _ in 0..rng.below(5) { text += one_of(edit rng, ignored) + line_end }
+  text += one_of(edit rng, if is_dish { titles } else { others }) + line_end
+
+  // Each "?" stands for a byte that isn't UTF-8.
+  text.bytes.map(byte => if byte == '?' { 0xe8 } else { byte })
+}
+
+test "a file is spared just when it begins with a dish's name, whatever follows" (
+  seed: u32,
+  is_dish: Bool,
+  rest: List<u8>?,
+) with scenarios {
+  var rng = random.new(seed)
+  before = concat([opening_lines(edit rng, is_dish), rest else copy soup.bytes])
+  arguments = one_of(edit rng, ["", "soup.dish", "--check", "--check soup.dish"])
+  with_tool(() => {
+    write_file("out", before)
+    result = run_command("{arguments} -o out", input: soup)
+    if is_dish {
+      expect read_file_bytes("out") == before
+      expect result.exit_code == 2 and result.stdout == "" and result.stderr.contains("overwrite")
+    } else {
+      expect result.exit_code == 0 and read_file("out") == run_command("soup.dish").stdout
+    }
   })
 }
 
