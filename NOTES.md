@@ -26,6 +26,7 @@
 13. The diagram that's saved with `--check` is the same as without it.
 14. A dish with no branching `excludes` link gives the same diagram as before such links had a
     circle at the left option.
+15. Saving a diagram never replaces a dish.
 
 ## Other rules that a user would notice
 - A group shows both what staff wrote and what the rules leave. Its box has what was written, and its
@@ -70,7 +71,8 @@
 - A CR and an LF with only dropped characters between them end two lines, as an editor shows them.
 - The kept characters (U+200C, U+200D and U+FE00–FE0F) are also passed over in an indent, around a
   comment's `#`, and in the format's own words and numbers. A name with nothing else is missing.
-- `--out` is refused if it's the dish's file, or has the same bytes, even if the dish is piped in.
+- `--out` spares a dish even if its name, or a comment above that, has a refused character or isn't
+  UTF-8. A file that can't be read isn't replaced either, unless it's empty, and the exit code is 3.
 - `--check` is only about options. If they're all settled, a group's undecided picks get no line and
   don't change the exit code.
 - `--check -o -` is refused before the dish is read. Only `-` is refused: `-o /dev/stdout` prints the

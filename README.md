@@ -17,6 +17,9 @@ Without `--check`, the exit code is 0 if a diagram was made, whatever it shows. 
 it's 1 for a mistake in the dish, 2 for a wrong argument or a file that can't be read, and 3 if the
 output can't be written.
 
+`-o` never replaces a dish. It's refused with 2 for any regular file whose first line, apart from
+blank lines and comments, gives a dish's name, whatever mistakes follow. Other files are replaced.
+
 ## Checking a dish
 
 `--check` prints text in place of the diagram, so that a script can hold back the bad dishes. Each

@@ -5,7 +5,7 @@ import system
 import ./analysis { analyze }
 import ./check
 import ./diagram
-import ./parse { parse }
+import ./parse { names_dish, parse }
 
 // Draws a dish's choices and rules as SVG, and marks the options that are impossible or
 // unavoidable. --check prints a line for each impossible, unavoidable, forced or undecided option.
@@ -27,21 +27,29 @@ fn report_error(exit_code: u8, message: Str) -> u8 {
 
 type WouldOverwrite {}
 
-fn save_diagram(options: Options, input: [u8], svg: Str) {
+fn save_diagram(options: Options, svg: Str) {
   if options.out?.path() is some(output) {
-    is_named = options.file?.path() is some(file) and io.is_same_file(file, output)
-
-    // A dish that's piped in has no path, so its file can only be known by its bytes.
-    if is_named or has_contents(output, input) { fail WouldOverwrite {} }
+    is_input = options.file?.path() is some(file) and io.is_same_file(file, output)
+    if is_input or holds_dish(output) { fail WouldOverwrite {} }
   }
 
   io.save_or_print(options.out?.path(), add => add(svg))
 }
 
-// Only a regular file is read, since reading a pipe or a terminal would wait.
-fn has_contents(path: Path, contents: [u8]) -> Bool {
+// Only a regular file is read, since reading a pipe or a terminal would wait. It may be huge, so
+// it's only read until the answer is known.
+fn holds_dish(path: Path) -> Bool {
   stat = io.stat(path) else return false
-  stat.kind == :file and stat.size == contents.size and io.read(path) == contents
+  if stat.kind != :file or stat.size == 0 { return false }
+
+  var reader = io.reader(path), wanted = 4096
+  loop {
+    is_whole = reader.fill(wanted) < wanted
+    start = if is_whole { reader.buffered() } else { reader.buffered().trim_partial_char() }
+    if names_dish(start.utf8_lossy()) is some(answer) { return answer }
+    if is_whole { return false }
+    wanted *= 2
+  }
 }
 
 fn main() -> u8 {
@@ -61,9 +69,9 @@ fn main() -> u8 {
 
   analysis = analyze(dish, options.limit)
   if not options.check or options.out is not none {
-    save_diagram(options, input, diagram.draw(dish, analysis)) catch e {
+    save_diagram(options, diagram.draw(dish, analysis)) catch e {
       return match e {
-        WouldOverwrite(_) => report_error(2, "--out would overwrite the dish's file")
+        WouldOverwrite(_) => report_error(2, "--out would overwrite a dish's file")
         io.Error(reason) => report_error(3, "couldn't write the diagram: {reason}")
       }
     }

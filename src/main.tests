@@ -70,7 +70,7 @@ test "each failure has its message and exit code, and saves nothing" with scenar
     expect run_command("latin1.dish -o out.svg") == refusal(1, "the dish's file isn't UTF-8 text")
     expect run_command("x -o out.svg") == refusal(2, "\"x\": no such file or folder")
     expect run_command("soup.dish -o ./soup.dish")
-      == refusal(2, "--out would overwrite the dish's file")
+      == refusal(2, "--out would overwrite a dish's file")
     expect run_command("soup.dish -o no/out.svg").exit_code == 3
     expect read_file("out.svg") is none and read_file("soup.dish") == soup
   })
@@ -155,7 +155,7 @@ test "however the dish is given, its file is never replaced by the diagram" with
   out = each("-o soup.dish", "--out ./soup.dish")
   with_tool(() => {
     expect run_command("{file} {out}", input: soup)
-      == refusal(2, "--out would overwrite the dish's file")
+      == refusal(2, "--out would overwrite a dish's file")
     expect read_file("soup.dish") == soup
   })
 }
@@ -213,7 +213,7 @@ test "a file is spared just when it begins with a dish's name, whatever follows"
 
 test "any other file is replaced, even one that's as long as the dish" with scenarios {
   file = each("", "soup.dish")
-  before = each("", "x".repeat(soup.size), soup + "\n")
+  before = each("", "x".repeat(soup.size), "<svg>\n{soup}</svg>\n", "# Notes\n", "Dish:")
   with_tool(() => {
     write_file("out.svg", before)
     expect run_command("{file} -o out.svg", input: soup) == CommandResult {}
@@ -229,6 +229,16 @@ test "an --out that can't be written is blamed, however the dish is given" with 
     scenarios.main_host().edit_disk(disk => disk.denied = ["locked", "locked/out.svg"])
     result = run_command("{file} -o {out}", input: soup)
     expect result.exit_code == 3 and result.stderr.contains("couldn't write the diagram")
+  })
+}
+
+test "a file that can't be read isn't replaced, since it may be a dish" with scenarios {
+  with_tool(() => {
+    write_file("b.dish", vegan_bowl)
+    scenarios.main_host().edit_disk(disk => disk.denied = ["b.dish"])
+    expect run_command("soup.dish -o b.dish").exit_code == 3
+    scenarios.main_host().edit_disk(disk => disk.denied = [])
+    expect read_file("b.dish") == vegan_bowl
   })
 }
 

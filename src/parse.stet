@@ -103,7 +103,9 @@ spec fn is_in(node: Node, dish: Dish) -> Bool {
 pub fn parse(text: Str) -> Dish {
   claim if succeeds { is_consistent(result) }
 
-  lines = numbered_lines(text)
+  all_lines = split_lines(text)
+  check_characters(all_lines)
+  lines = numbered_lines(all_lines)
   (title_line, title) = lines.first() else fail Mistake { line: 1, problem: :no_dish_name }
   name = dish_name(title) else fail Mistake { line: title_line, problem: :no_dish_name }
   var outline = Outline {
@@ -130,18 +132,36 @@ pub fn parse(text: Str) -> Dish {
   dish
 }
 
-// Returns the lines that are neither blank nor comments, each with its number.
-fn numbered_lines(text: Str) -> List<(Int, Text)> {
-  var lines = List<(Int, Text)>()
-  for index, written in text.replace("\r\n", "\n").replace("\r", "\n").lines() {
-    for c in written.chars {
+// Whether a file that starts with this text gives a dish's name, whatever mistakes it has. The text
+// may stop in the middle of a line. Returns none if it stops too soon to tell.
+pub fn names_dish(start: Str) -> Bool? {
+  lines = numbered_lines(split_lines(start))
+  (_, title) = try lines.first()
+  if dish_name(title) is not none { return true }
+
+  may_go_on = lines.size == 1 and "dish:".starts_with(key_of(unicode.words(title).join("")))
+  if may_go_on { none } else { false }
+}
+
+// Lines are split first, or dropping a character could join a CR and an LF into one line end.
+fn split_lines(text: Str) -> List<Text> {
+  text.replace("\r\n", "\n").replace("\r", "\n").lines().map(invisible.without_dropped)
+}
+
+fn check_characters(lines: [Text]) {
+  for index, line in lines {
+    for c in line.chars {
       if invisible.is_refused(c) {
         fail Mistake { line: index + 1, problem: :refused_character(c) }
       }
     }
+  }
+}
 
-    // Lines are split first, or dropping a character could join a CR and an LF into one line end.
-    line = invisible.without_dropped(written)
+// Returns the lines that are neither blank nor comments, each with its number.
+fn numbered_lines(all_lines: [Text]) -> List<(Int, Text)> {
+  var lines = List<(Int, Text)>()
+  for index, line in all_lines {
     content = unicode.trim(invisible.without_kept(line))
     if not content.is_empty() and not is_comment(content) { lines.push((index + 1, line)) }
   }

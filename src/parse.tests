@@ -53,6 +53,18 @@ test "tabs, CR LF and a byte-order mark are accepted" {
   expect parse("\u{feff}Dish: D\r\nG: pick 1\r\n\ta\r\n") == parse("Dish: D\nG: pick 1\n a")
 }
 
+test "wherever a file is cut, its start never gives the wrong answer about being a dish" {
+  (text, is_dish) = each(
+    ("\u{feff} # Dish\r\n\r\n\u{200d} Di\u{ad}sh \u{fe0f} :\t\u{200d} Soup", true),
+    ("# Dish: Soup\nDish:\nSoup", false),
+    ("#1\nDish: Soup", false),
+    ("<svg", false),
+  )
+
+  expect names_dish(text) == is_dish
+  for size in 0..text.char_count() { expect names_dish(text.first_chars(size)) != (not is_dish) }
+}
+
 test "a numbered name isn't a comment" {
   dish = parse("Dish: D\nG: pick 1\n #1 Combo\n #Egg\n #")
   expect dish.options.map(option => option.name) == ["#1 Combo"]

@@ -29,6 +29,18 @@ expect_text err 'would overwrite'
 expect_exit 2 "$PROGRAM" -o soup.dish < soup.dish
 expect_text soup.dish 'Dish: Soup'
 
+# Another dish is spared, even behind a link and a great many comments.
+{ yes '# A comment' | head -n 100000; echo 'Dish: Stew'; } > stew.dish
+ln -s stew.dish stew.svg
+expect_exit 2 "$PROGRAM" soup.dish -o stew.svg
+expect_text stew.dish 'Dish: Stew'
+
+# Standard output can be named, whether it's a pipe or a file that's being added to.
+"$PROGRAM" soup.dish -o /dev/stdout | diff soup.svg -
+echo 'A log' > log
+"$PROGRAM" soup.dish -o /dev/stdout >> log
+echo 'A log' | cat - soup.svg | diff log -
+
 ln -s loop.svg loop.svg
 expect_exit 3 "$PROGRAM" soup.dish -o loop.svg
 expect_text err "couldn't write the diagram"
