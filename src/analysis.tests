@@ -39,8 +39,9 @@ test "a hard dish is undecided, apart from what's easy to see" {
 // "None" links all of the pairs, so the most picks take steps that are exponential in their number.
 fn paired_toppings(pairs: Int) -> Text {
   var text = "Toppings: pick any\n None\n"
+  for n in 0..pairs { text += " a{n}\n b{n}\n" }
   for n in 0..pairs {
-    text += " a{n}\n b{n}\na{n} excludes b{n}\nNone excludes a{n}\nNone excludes b{n}\n"
+    text += "a{n} excludes b{n}\nNone excludes a{n}\nNone excludes b{n}\n"
   }
 
   text
@@ -67,7 +68,8 @@ fn paired_sauces(bowls: Int) -> Text {
 // The platter needs more sauces than the dish allows, which makes it hard to test.
 fn greedy_platter(bowls: Int) -> Text {
   var text = "Extra: pick any\n Platter\n  Picks: pick {bowls}\n"
-  for n in 0..2 * bowls { text += "   x{n}\nx{n} needs s{n}\n" }
+  for n in 0..2 * bowls { text += "   x{n}\n" }
+  for n in 0..2 * bowls { text += "x{n} needs s{n}\n" }
   text += "Sauces: pick up to {bowls - 1}\n"
   for n in 0..2 * bowls { text += " s{n}\n" }
   text
@@ -98,8 +100,10 @@ test "twice the steps that a dish takes in all are enough, wherever its hard par
 }
 
 test "twice the steps that the reasons take in all are enough, wherever a long one stands" {
-  var chain = "Chain: pick any\n c0\nc0 excludes c30\n"
-  for n in 1..=30 { chain += " c{n}\nc{n - 1} needs c{n}\n" }
+  var chain = "Chain: pick any\n"
+  for n in 0..=30 { chain += " c{n}\n" }
+  chain += "c0 excludes c30\n"
+  for n in 1..=30 { chain += "c{n - 1} needs c{n}\n" }
   dish = among_easy_groups(chain, each(0, 20, 40))
   verdicts = analyze(dish, plenty).findings.map(finding => finding.verdict)
 

@@ -33,10 +33,8 @@ test "rules narrow a group, and a group under an impossible option is never offe
 test "many separate exclusions don't make the most picks hard to find" {
   (limits, most) = each(("any", 40), ("up to 39", 39))
   var text = "Dish: D\nToppings: pick {limits}\n"
-  for n in 0..20 {
-    text += " a{n}\n b{n}\n c{n}\na{n} excludes b{n}\na{n} excludes c{n}\n"
-  }
-
+  for n in 0..20 { text += " a{n}\n b{n}\n c{n}\n" }
+  for n in 0..20 { text += "a{n} excludes b{n}\na{n} excludes c{n}\n" }
   expect extremes(parse(text)) == [(:exactly(0), :exactly(most))]
 }
 

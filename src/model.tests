@@ -170,8 +170,8 @@ pub fn too_few_sauces(sauces: Int) -> Text {
   var text = "Dish: Tasting tray\n"
   for bowl in 0..=sauces {
     text += "Bowl {bowl}: pick 1\n"
+    for sauce in 0..sauces { text += " s{sauce}b{bowl}\n" }
     for sauce in 0..sauces {
-      text += " s{sauce}b{bowl}\n"
       for earlier in 0..bowl { text += "s{sauce}b{bowl} excludes s{sauce}b{earlier}\n" }
     }
   }

@@ -13,7 +13,7 @@ pub fn text_of(dish: Dish, seed: u32) -> Text {
     subject = reference(edit rng, dish, rule.subject)
     items = list_of(edit rng, dish, rule)
     at = rng.between(at, lines.size)
-    while ends_like_heading(items) and lines.get(at)?.get(0) is some(' ' | '\t') { at += 1 }
+    while is_among_options(lines, at) { at += 1 }
     lines.insert(at, any_case(edit rng, "{subject} {rule.demand.kind} {items}"))
     at += 1
   }
@@ -26,11 +26,13 @@ pub fn text_of(dish: Dish, seed: u32) -> Text {
   lines.join(one_of(edit rng, ["\n", "\r\n", " \n"]))
 }
 
-// Options below such a line would make it a group's heading.
-fn ends_like_heading(line: Str) -> Bool {
-  ending = line.cut_last(':').1 else return false
-  ending.trim().lower_ascii() is "pick 1" | "pick any" | "pick 1 to 1"
+// Whether a line that's put in at `at` would have an indented line of the outline after it.
+pub fn is_among_options(lines: [Text], at: Int) -> Bool {
+  lines[at..].first_where(line => not is_ignored(line))?.get(0) is some(' ' | '\t')
 }
+
+// Whether this is one of the blank lines and comments that `text_of` writes.
+fn is_ignored(line: Str) -> Bool { line.is_blank() or line.trim().starts_with("# ") }
 
 fn add_groups(edit lines: List<Text>, edit rng: random.Rng, dish: Dish, owner: Size?, indent: Str) {
   for group in dish.groups {

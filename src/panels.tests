@@ -78,8 +78,10 @@ test "each rule is listed in words, with its link's number and highlight" (seed:
 
 test "a long list of rules keeps its numbers from one column to the next" {
   var text = "Dish: D\nG: pick any\n"
-  for n in 0..30 { text += " o{n}\no{n} needs o{(n + 1) % 30}\n" }
-  dish = parse(text + " x\nx needs o0\nx excludes o1")
+  for n in 0..30 { text += " o{n}\n" }
+  text += " x\n"
+  for n in 0..30 { text += "o{n} needs o{(n + 1) % 30}\n" }
+  dish = parse(text + "x needs o0\nx excludes o1")
   page = page_of(dish)
   expect picture.panels_in(page).size == 5
   expect_rules_listed(dish, page)

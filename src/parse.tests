@@ -105,8 +105,8 @@ const sizes = """
     Crème brûlée
   """
 
-test "rules can stand anywhere, and ignore case" {
-  dish = parse("Dish: D\nA needs b\nG: pick any\n a\nb  EXCLUDES a\n b")
+test "rules can stand before and between groups, and ignore case" {
+  dish = parse("Dish: D\nA needs b\nG: pick any\n a\nb  EXCLUDES a\nH: pick any\n b")
   expect dish.rules == [
     Rule { subject: 0, demand: :all_of, items: [:option(1)] },
     Rule { subject: 1, demand: :none_of, items: [:option(0)] },
@@ -275,7 +275,7 @@ test "a rule may name a group whose name looks like a heading" {
   name = each("Step 1: Pick a size", "Sides: Pick 2", "Sides:pick", ": pick more")
   text = "Dish: D\n{name}: pick 1\n a\n b\nG: pick any\n Dip\n Egg\n"
   expect targets_in("{text}Dip excludes any {name}") == [0, 1]
-  expect targets_in("{text}G > Dip excludes any {name} or Egg\n Tea") == [0, 1, 3]
+  expect targets_in("{text}G > Dip excludes any {name} or Egg") == [0, 1, 3]
   expect targets_in("{text}Dip excludes Egg,any {name}") == [3, 0, 1]
   expect mistake_in("{text}Dip excludes any time: pick lots\n Tea") == (8, :bad_limits)
 }

@@ -65,8 +65,8 @@ assert check(lines) == (4, [f"Test: o{at} can never be ordered" for at in range(
 lines = []
 for bowl in range(12):
     lines.append(f"Bowl {bowl}: pick 1")
+    lines += [f" s{sauce}b{bowl}" for sauce in range(11)]
     for sauce in range(11):
-        lines.append(f" s{sauce}b{bowl}")
         lines += [f"s{sauce}b{bowl} excludes s{sauce}b{earlier}" for earlier in range(bowl)]
 counts = marks(lines)
 assert counts["option undecided"] == 132 and counts["picks undecided"] == 12, counts
