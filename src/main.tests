@@ -314,6 +314,19 @@ test "--check prints its lines, and with -o saves the same diagram as ever" with
   })
 }
 
+test "a rule that's wrapped onto an indented line is refused" with scenarios {
+  (rule, line) = each(
+    ("Vegan excludes Chicken\n  and Shrimp\n", 8),
+    ("Vegan excludes Chicken,\n\n# Seafood\n  Shrimp\n", 10),
+  )
+
+  with_tool(() => {
+    result = run_command("--check", input: vegan_bowl + rule)
+    expect result.exit_code == 1 and result.stdout == ""
+    expect result.stderr.contains("line {line}: ") and result.stderr.contains("one line")
+  })
+}
+
 test "a dish that the search couldn't settle doesn't pass --check" with scenarios {
   with_tool(() => {
     expect run_command("soup.dish --check --limit 0 -o soup.svg") == CommandResult {
