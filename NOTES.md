@@ -46,7 +46,7 @@
 - Explaining the marks has as many steps again, and at least 100 million, shared in the same way. If
   they run out, the finding says so, and rules that may or may not be needed are violet instead of
   red or amber.
-- Rules are numbered from 1 in the order of the file. They may stand anywhere after the dish's name.
+- Rules are numbered from 1 in the order of the file.
 - A list is split by its names alone. A split counts towards "two ways" even if it mixes "and" with
   "or", or has a name that needs a path. So does an item that's both an option and `any GROUP`.
 - A list with nothing before or after a separator is refused with "a name is missing".
@@ -67,6 +67,7 @@
   are indented below it. Then it's a group's heading.
 - A line that begins with `#` and a digit, such as "#1 Combo", isn't a comment.
 - Only the first mistake in a file is reported, and mistakes in the outline come before those in rules.
+  A group's options are counted where it ends, so a mistake among them comes before "too few".
 - A file that isn't UTF-8 is refused as that, whatever control characters its bytes might stand for.
 - A CR and an LF with only dropped characters between them end two lines, as an editor shows them.
 - The kept characters (U+200C, U+200D and U+FE00–FE0F) are also passed over in an indent, around a

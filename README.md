@@ -66,6 +66,9 @@ options indented below it. A group that's indented below an option is only offer
 is picked. A rule isn't indented. If two options share a name, say which with a path, as the last
 line does. Case doesn't matter.
 
+A rule goes on one line, before, between or after the top-level groups. An indented line that follows
+a rule is refused, even with blank lines or comments between them.
+
 A line ends with LF, CRLF or a lone CR, in any mix. Pasted text can also bring characters that can't
 be seen:
 

@@ -32,9 +32,14 @@ test "wherever a rule stands, and wherever it's wrapped, its tail is refused" (
     gap = List.filled_by(rng.below(3), _ => one_of(edit rng, ["", "# A note", "    # A note"]))
     tail = one_of(edit rng, [" ", "  ", "    ", "\t"]) + words[cut..].join(" ")
     mistake = mistake_in(lines[..at] + [head] + gap + [tail] + lines[at + 1..])
-
-    // Without its rule's word, the head is itself a mistake.
-    expect mistake?.line == if is_rule(head) { at + gap.size + 2 } else { at + 1 }
-    expect mistake?.problem.message().contains("one line") == is_rule(head)
+    (head_line, tail_line) = (at + 1, at + gap.size + 2)
+    if not is_rule(head) {
+      expect mistake?.line == head_line
+    } else if not is_rule(tail) {
+      expect mistake == Mistake { line: tail_line, problem: :wrapped_rule }
+    } else if mistake?.line != head_line {
+      // A path through "Dietary needs" made two rules, and the first happens to be whole.
+      expect mistake == Mistake { line: tail_line, problem: :indented_rule }
+    }
   }
 }

@@ -23,6 +23,7 @@ pub type Problem =
   | no_options
   | too_few_options(least: Size, options: Size)
   | reserved_sign
+  | wrapped_rule
   | indented_rule
   | bad_rule
   | unknown_option(Text)
@@ -49,6 +50,8 @@ pub fn Problem.message(self) -> Text {
     :no_options => "this group has no options indented below it"
     :too_few_options(least, options) => "this group asks for {least} picks, but only has {options}"
     :reserved_sign => "a name can't contain \">\""
+    :wrapped_rule =>
+      "this line is indented below a rule. A rule goes on one line, and not among a group's options"
     :indented_rule => "a line with \"needs\" or \"excludes\" is a rule, so it can't be indented"
     :bad_rule => "expected a rule between two options, such as \"Egg needs Miso\""
     :unknown_option(name) => "no option is called \"{name}\""
@@ -64,6 +67,9 @@ pub fn Problem.message(self) -> Text {
     :rule_on_itself => "a rule has to link two different options"
   }
 }
+
+// A line that's neither blank nor a comment.
+type Line { number: Int, content: Text, is_below_rule: Bool = false }
 
 type Node = dish | group(Size) | option(Size)
 
@@ -106,16 +112,16 @@ pub fn parse(text: Str) -> Dish {
   all_lines = split_lines(text)
   check_characters(all_lines)
   lines = numbered_lines(all_lines)
-  (title_line, title) = lines.first() else fail Mistake { line: 1, problem: :no_dish_name }
-  name = dish_name(title) else fail Mistake { line: title_line, problem: :no_dish_name }
+  title = lines.first() else fail Mistake { line: 1, problem: :no_dish_name }
+  name = dish_name(title.content) else fail Mistake { line: title.number, problem: :no_dish_name }
   var outline = Outline {
     dish: Dish { name },
-    levels: [Level { node: :dish, line: title_line, indent: "", child_indent: "" }],
+    levels: [Level { node: :dish, line: title.number, indent: "", child_indent: "" }],
   }
 
   (outline_lines, rule_lines) = sort_lines(lines[1..])
-  for (line, content) in outline_lines {
-    outline.add(line, content) catch Problem(problem) { fail Mistake { line, problem } }
+  for line in outline_lines {
+    outline.add(line) catch Problem(problem) { fail Mistake { line: line.number, problem } }
   }
 
   while not outline.levels.is_empty() { outline.close_level() }
@@ -123,9 +129,9 @@ pub fn parse(text: Str) -> Dish {
   // Rules are read last, since one may name an option that's further down.
   var dish = take outline.dish
   splitter = Splitter.new(dish)
-  for (line, content) in rule_lines {
-    dish.add_rule(parse_rule(content, dish, splitter) catch problem {
-      fail Mistake { line, problem }
+  for line in rule_lines {
+    dish.add_rule(parse_rule(line.content, dish, splitter) catch problem {
+      fail Mistake { line: line.number, problem }
     })
   }
 
@@ -136,7 +142,7 @@ pub fn parse(text: Str) -> Dish {
 // may stop in the middle of a line. Returns none if it stops too soon to tell.
 pub fn names_dish(start: Str) -> Bool? {
   lines = numbered_lines(split_lines(start))
-  (_, title) = try lines.first()
+  title = try lines.first()?.content
   if dish_name(title) is not none { return true }
 
   may_go_on = lines.size == 1 and "dish:".starts_with(key_of(unicode.words(title).join("")))
@@ -158,12 +164,13 @@ fn check_characters(lines: [Text]) {
   }
 }
 
-// Returns the lines that are neither blank nor comments, each with its number.
-fn numbered_lines(all_lines: [Text]) -> List<(Int, Text)> {
-  var lines = List<(Int, Text)>()
+fn numbered_lines(all_lines: [Text]) -> List<Line> {
+  var lines = List<Line>()
   for index, line in all_lines {
     content = unicode.trim(invisible.without_kept(line))
-    if not content.is_empty() and not is_comment(content) { lines.push((index + 1, line)) }
+    if not content.is_empty() and not is_comment(content) {
+      lines.push(Line { number: index + 1, content: line })
+    }
   }
 
   lines
@@ -183,16 +190,18 @@ fn dish_name(title: Str) -> Text? {
 // Leaves one space between words, and none around them.
 fn tidy(text: Str) -> Text { unicode.words(text).join(" ") }
 
-fn Outline.add(edit self, line: Int, content: Str) {
+fn Outline.add(edit self, line: Line) {
   proved require @is_sound()
   claim if succeeds { @is_sound() }
 
-  (indent, rest) = split_indent(content)
+  (indent, rest) = split_indent(line.content)
   while @levels.size > 1 and not is_deeper(indent, @levels[@levels.size - 1].indent) {
     invariant @is_sound()
 
     @close_level()
   }
+
+  if line.is_below_rule and not indent.is_empty() { fail Problem.wrapped_rule }
 
   edit parent = @levels[@levels.size - 1]
   if parent.child_indent is some(usual) and usual != indent { fail Problem.bad_indent }
@@ -212,7 +221,7 @@ fn Outline.add(edit self, line: Int, content: Str) {
     (_, none) => fail Problem.expected_group
   }
 
-  @levels.push(Level { node, line, indent })
+  @levels.push(Level { node, line: line.number, indent })
 }
 
 // Returns a line's indent, as it's seen, and the rest. A joiner that touches a name is part of it.
@@ -293,15 +302,21 @@ fn rule_kind(word: Str) -> RuleKind? {
 }
 
 // Returns the outline's lines, and the rules'.
-fn sort_lines(lines: [(Int, Text)]) -> (List<(Int, Str)>, List<(Int, Str)>) {
-  awkward_names = lines.filter_map(((_, content)) => heading_like_name(content))
-  var outline = List<(Int, Str)>(), rules = List<(Int, Str)>()
-  for (line, content) in reverse lines {
-    below = outline.last()?.1 else ""
-    if is_rule(content) or is_heading_like_rule(content, below, awkward_names) {
-      rules.push((line, content))
-    } else {
-      outline.push((line, content))
+fn sort_lines(lines: [Line]) -> (List<Line>, List<Line>) {
+  awkward_names = lines.filter_map(line => heading_like_name(line.content))
+  var outline = List<Line>(), rules = List<Line>(), below: Str = ""
+  for at, line in reverse lines {
+    if not is_rule(line.content) and not is_heading_like_rule(line.content, below, awkward_names) {
+      outline.push(line)
+      below = line.content
+      continue
+    }
+
+    rules.push(line)
+    if is_indented(line.content) { continue }  // That has a message of its own.
+    below = ""
+    if edit outline.last() is some(next) and next.number == lines[at + 1].number {
+      next.is_below_rule = true
     }
   }
 

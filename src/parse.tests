@@ -282,7 +282,7 @@ test "a rule may name a group whose name looks like a heading" {
 
 test "a line with limits and options is a heading, even if it could be a rule" {
   dish =
-    parse("Dish: D\nSides: Pick 1: pick 1\n a\n b\na excludes any Sides: Pick 1\na needs c\n c")
+    parse("Dish: D\nSides: Pick 1: pick 1\n a\n b\na excludes any Sides: Pick 1\n c\na needs c")
   expect dish.groups[1].name == "a excludes any Sides" and dish.rules.size == 1
 }
 
@@ -296,6 +296,23 @@ test "if two words could be the rule's, one option on each side comes before a l
 test "the first mistake is reported, but one in the outline comes before any in a rule" {
   expect mistake_in("Dish: D\nG: pick 1\n a\na needs b\na needs c") == (4, :unknown_option("b"))
   expect mistake_in("Dish: D\nG: pick 1\n a\na needs b\nEgg\nTofu") == (5, :expected_group)
+}
+
+test "a line that's indented below a rule is a mistake in the outline, unless it's a rule too" {
+  (rest, line, problem) = each(
+    ("G: pick 1\na needs b\n a\n b", 4, Problem.wrapped_rule),
+    ("G: pick 2\n a\na needs b\n b", 5, Problem.wrapped_rule),
+    ("x needs y\nG: pick 1\n a\na needs b\n b\nEgg", 6, Problem.wrapped_rule),
+    (
+      "S: Pick 1: pick 1\n a\n b\nx > a needs any S: Pick 1\na needs b\n c",
+      7,
+      Problem.wrapped_rule,
+    ),
+    ("G: pick 1\n a\n  H: pick 2\n   c\na needs b\n b", 4, Problem.too_few_options(2, 1)),
+    ("G: pick 1\n a\n b\na needs b\n b needs a\n c", 6, Problem.indented_rule),
+  )
+
+  expect mistake_in("Dish: D\n{rest}") == (line, problem)
 }
 
 test "damaged input is read or refused, and never panics" (position: u16, new_byte: u8?) {
