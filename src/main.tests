@@ -327,6 +327,29 @@ test "a rule that's wrapped onto an indented line is refused" with scenarios {
   })
 }
 
+test "a heading that would be taken for a comment is refused" with scenarios {
+  input = "Dish: Burger\nExtras: pick any\n  Vegan\n"
+    + "# of patties: pick 1\n  # All beef\n  Single\n  Double\nVegan excludes Single and Double\n"
+
+  with_tool(() => {
+    result = run_command("--check", input: input)
+    expect result.exit_code == 1 and result.stdout == ""
+    expect result.stderr.contains("line 4: ") and result.stderr.contains("comment out")
+  })
+}
+
+test "a group that's commented out whole is fine, and so are other comments" with scenarios {
+  input = "Dish: Ramen\nCorn needs Miso\n"
+    + "Broth: pick 1\n  Miso\n#    Heat: pick 1\n#      Mild\n#      Hot\n  Shoyu\n"
+    + "Corn needs Shoyu\n  # Checked in May\n"
+    + "Toppings: pick any\n# Tip: pick the corn\n  Corn\n  #² Nori\n"
+
+  with_tool(() => {
+    expect run_command("--check", input: input)
+      == CommandResult { exit_code: 4, stdout: "Ramen: Corn can never be ordered\n" }
+  })
+}
+
 test "a dish that the search couldn't settle doesn't pass --check" with scenarios {
   with_tool(() => {
     expect run_command("soup.dish --check --limit 0 -o soup.svg") == CommandResult {
