@@ -1,11 +1,12 @@
 // Slips in a file that mustn't silently give a dish other than the one that staff meant.
 import random
+import ./dish { Dish }
 import ./model
 import ./outline { one_of }
 import ./parse { Mistake, parse }
 
-fn lines_of(seed: u32, style: u32) -> List<Text> {
-  outline.text_of(model.namesake_dish(seed), style).lines().map(line => copy line)
+fn lines_of(dish: Dish, style: u32) -> List<Text> {
+  outline.text_of(dish, style).lines().map(line => copy line)
 }
 
 fn mistake_in(lines: [Text]) -> Mistake? {
@@ -23,7 +24,7 @@ test "wherever a rule stands, and wherever it's wrapped, its tail is refused" (
   style: u32,
 ) {
   var rng = random.new(style)
-  lines = lines_of(seed, style)
+  lines = lines_of(model.namesake_dish(seed), style)
   for at, line in lines {
     if not is_rule(line) { continue }
     words = line.words().list()
@@ -40,6 +41,48 @@ test "wherever a rule stands, and wherever it's wrapped, its tail is refused" (
     } else if mistake?.line != head_line {
       // A path through "Dietary needs" made two rules, and the first happens to be whole.
       expect mistake == Mistake { line: tail_line, problem: :indented_rule }
+    }
+  }
+}
+
+fn depth_of(line: Str) -> Int { line.size - line.trim_start().size }
+
+fn commented_out(take line: Text, sign: Str) -> Text {
+  line.insert(depth_of(line), sign)
+  line
+}
+
+test "a group is commented out whole, or else refused, so its options never join another" (
+  seed: u32,
+  style: u32,
+) {
+  var rng = random.new(style)
+  dish = model.with_rules(model.wordy_dish(seed), [])
+  lines = lines_of(dish, style).filter(line => not line.contains("#"))
+  for group in dish.groups {
+    start = lines.find_where(line => line.trim().starts_with("{group.name}:"))
+      else panic("a group has a heading")
+    var changed = copy lines
+    changed[start] = commented_out(lines[start], one_of(edit rng, ["#", "# ", "## "]))
+    expect mistake_in(changed) is some(mistake)
+      and mistake.line == start + 1
+      and mistake.problem.message().contains("comment out")
+
+    for at in start + 1..lines.size {
+      if lines[at].is_blank() { continue }
+      if depth_of(lines[at]) <= depth_of(lines[start]) { break }
+      expect mistake_in(changed)?.line == start + 1
+      changed[at] = commented_out(lines[at], "# ")
+    }
+
+    others = List
+      .filled_by(dish.options.size, option => outline.path_to(dish, option))
+      .filter(path => not path.has(group.name))
+    if others.is_empty() {
+      expect mistake_in(changed)?.problem == :no_groups
+    } else {
+      rest = parse(changed.join("\n"))
+      expect List.filled_by(rest.options.size, option => outline.path_to(rest, option)) == others
     }
   }
 }
