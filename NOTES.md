@@ -66,6 +66,8 @@
 - If a group is called "Sides: Pick 2", then `Dip needs any Sides: Pick 2` is a rule, unless options
   are indented below it. Then it's a group's heading.
 - A line that begins with `#` and a digit, such as "#1 Combo", isn't a comment.
+- A line is only indented deeper than a comment if its indent begins with the comment's, so a tab
+  isn't deeper than a space.
 - Only the first mistake in a file is reported, and mistakes in the outline come before those in rules.
   A group's options are counted where it ends, so a mistake among them comes before "too few".
 - A file that isn't UTF-8 is refused as that, whatever control characters its bytes might stand for.

@@ -69,6 +69,10 @@ line does. Case doesn't matter.
 A rule goes on one line, before, between or after the top-level groups. An indented line that follows
 a rule is refused, even with blank lines or comments between them.
 
+To comment out a group, put a `#` on its options too. A comment that ends with a colon, "pick" and
+valid limits, such as `# of patties: pick 1`, is refused if the next line is indented deeper. Blank
+lines, and comments that are indented deeper, don't count as that line.
+
 A line ends with LF, CRLF or a lone CR, in any mix. Pasted text can also bring characters that can't
 be seen:
 

@@ -12,23 +12,30 @@ pub fn text_of(dish: Dish, seed: u32) -> Text {
   for rule in dish.rules {
     subject = reference(edit rng, dish, rule.subject)
     items = list_of(edit rng, dish, rule)
-    at = rng.between(at, lines.size)
-    while is_among_options(lines, at) { at += 1 }
+    at = top_level_place(edit rng, lines, at)
     lines.insert(at, any_case(edit rng, "{subject} {rule.demand.kind} {items}"))
     at += 1
   }
 
+  // With an indented line below it, this comment would be refused as a hidden heading.
+  lines.insert(top_level_place(edit rng, lines, 0), "# A comment: pick 1")
   lines.insert(0, "{any_case(edit rng, "Dish")}: {dish.name}")
-  for ignored in ["", " \t", "# A comment: pick 1", "   # Nobody needs this"] {
+  for ignored in ["", " \t", "# A comment: pick one", "   # Nobody needs this"] {
     lines.insert(rng.between(0, lines.size), ignored)
   }
 
   lines.join(one_of(edit rng, ["\n", "\r\n", " \n"]))
 }
 
-// Whether a line that's put in at `at` would have an indented line of the outline after it.
-pub fn is_among_options(lines: [Text], at: Int) -> Bool {
-  lines[at..].first_where(line => not is_ignored(line))?.get(0) is some(' ' | '\t')
+// Returns a place for a new line, from `first` on, that's before, between or after top-level
+// groups.
+pub fn top_level_place(edit rng: random.Rng, lines: [Text], first: Int) -> Int {
+  var at = rng.between(first, lines.size)
+  while lines[at..].first_where(line => not is_ignored(line))?.get(0) is some(' ' | '\t') {
+    at += 1
+  }
+
+  at
 }
 
 // Whether this is one of the blank lines and comments that `text_of` writes.

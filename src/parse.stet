@@ -23,6 +23,7 @@ pub type Problem =
   | no_options
   | too_few_options(least: Size, options: Size)
   | reserved_sign
+  | hidden_heading
   | wrapped_rule
   | indented_rule
   | bad_rule
@@ -50,6 +51,8 @@ pub fn Problem.message(self) -> Text {
     :no_options => "this group has no options indented below it"
     :too_few_options(least, options) => "this group asks for {least} picks, but only has {options}"
     :reserved_sign => "a name can't contain \">\""
+    :hidden_heading =>
+      "a group's name can't begin with this \"#\". To comment out a group, its options need one too"
     :wrapped_rule =>
       "this line is indented below a rule. A rule goes on one line, and not among a group's options"
     :indented_rule => "a line with \"needs\" or \"excludes\" is a rule, so it can't be indented"
@@ -69,7 +72,12 @@ pub fn Problem.message(self) -> Text {
 }
 
 // A line that's neither blank nor a comment.
-type Line { number: Int, content: Text, is_below_rule: Bool = false }
+type Line {
+  number: Int,
+  content: Text,
+  hidden_heading: Int?,  // The line of a comment that looks like this one's heading.
+  is_below_rule: Bool = false,
+}
 
 type Node = dish | group(Size) | option(Size)
 
@@ -113,6 +121,7 @@ pub fn parse(text: Str) -> Dish {
   check_characters(all_lines)
   lines = numbered_lines(all_lines)
   title = lines.first() else fail Mistake { line: 1, problem: :no_dish_name }
+  title.check_place()
   name = dish_name(title.content) else fail Mistake { line: title.number, problem: :no_dish_name }
   var outline = Outline {
     dish: Dish { name },
@@ -166,14 +175,35 @@ fn check_characters(lines: [Text]) {
 
 fn numbered_lines(all_lines: [Text]) -> List<Line> {
   var lines = List<Line>()
-  for index, line in all_lines {
-    content = unicode.trim(invisible.without_kept(line))
-    if not content.is_empty() and not is_comment(content) {
-      lines.push(Line { number: index + 1, content: line })
+
+  // The line and indent of a comment that looks like a heading, while all since is indented deeper.
+  var heading: (Int, Text)? = none
+  for index, content in all_lines {
+    seen = unicode.trim(invisible.without_kept(content))
+    if seen.is_empty() { continue }
+
+    (indent, _) = split_indent(content)
+    if heading is some((_, above)) and not is_deeper(indent, above) { heading = none }
+    if not is_comment(seen) {
+      lines.push(Line { number: index + 1, content, hidden_heading: heading.take()?.0 })
+    } else if heading is none and ends_with_limits(content) {
+      heading = (index + 1, indent)
     }
   }
 
   lines
+}
+
+fn ends_with_limits(content: Str) -> Bool {
+  split_heading(content).1 is some(limits) and parse_limits(limits) is not none
+}
+
+// Refuses a line that would join a group further up than what it seems to belong to.
+fn Line.check_place(self) {
+  if @hidden_heading is some(line) { fail Mistake { line, problem: :hidden_heading } }
+  if @is_below_rule and is_indented(@content) {
+    fail Mistake { line: @number, problem: :wrapped_rule }
+  }
 }
 
 // Menus have names such as "#1 Combo", which mustn't vanish.
@@ -201,7 +231,7 @@ fn Outline.add(edit self, line: Line) {
     @close_level()
   }
 
-  if line.is_below_rule and not indent.is_empty() { fail Problem.wrapped_rule }
+  line.check_place()
 
   edit parent = @levels[@levels.size - 1]
   if parent.child_indent is some(usual) and usual != indent { fail Problem.bad_indent }
@@ -306,7 +336,11 @@ fn sort_lines(lines: [Line]) -> (List<Line>, List<Line>) {
   awkward_names = lines.filter_map(line => heading_like_name(line.content))
   var outline = List<Line>(), rules = List<Line>(), below: Str = ""
   for at, line in reverse lines {
-    if not is_rule(line.content) and not is_heading_like_rule(line.content, below, awkward_names) {
+    reads_as_rule =
+      is_rule(line.content) or is_heading_like_rule(line.content, below, awkward_names)
+
+    // A hidden heading is a mistake in the outline, even above a rule.
+    if not reads_as_rule or line.hidden_heading is not none {
       outline.push(line)
       below = line.content
       continue

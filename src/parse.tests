@@ -315,6 +315,25 @@ test "a line that's indented below a rule is a mistake in the outline, unless it
   expect mistake_in("Dish: D\n{rest}") == (line, problem)
 }
 
+test "a comment that hides a heading is a mistake in the outline" {
+  (text, line, problem) = each(
+    ("# H: pick 1\n Dish: D\nG: pick 1\n a", 1, Problem.hidden_heading),
+    ("Dish: D\nG: pick 2\n a\n#H:PICK  up to 2 \n\n b", 4, Problem.hidden_heading),
+    ("Dish: D\nG: pick 1\n a\n# H: pick 1\n  # I: pick 1\n b", 4, Problem.hidden_heading),
+    ("Dish: D\nG: pick 1\n a\n# H: pick 1\n# I: pick 1\n b", 5, Problem.hidden_heading),
+    ("Dish: D\nG: pick 1\n a\nx needs y\n# H: pick 1\n b\nEgg", 5, Problem.hidden_heading),
+    ("Dish: D\nG: pick 1\n a\n b\n# H: pick 1\n a needs b", 5, Problem.hidden_heading),
+    ("Dish: D\nG: pick 1\n a\n a\n# H: pick 1\n b", 4, Problem.repeated_name("a")),
+  )
+
+  expect mistake_in(text) == (line, problem)
+}
+
+test "a comment hides no heading without both valid limits and a deeper line next" {
+  comment = each("# H: pick 2 to 1", "# H pick 1", " # H: pick 1", "# H: pick 1\n# A note")
+  expect parse("Dish: D\nG: pick 1\n a\n{comment}\n b") == parse("Dish: D\nG: pick 1\n a\n b")
+}
+
 test "damaged input is read or refused, and never panics" (position: u16, new_byte: u8?) {
   var input = copy "{sizes}\nSmall needs Gyoza > Large".bytes
   index = Int(position) % input.size

@@ -138,8 +138,7 @@ test "however each line ends, the whole dish is read, and lines are counted" (
   expect reading_of(with_any_ends(lines, edit rng)) == :accepted(dish)
 
   title = lines.find_where(line => line.contains(dish.name))
-  var at = rng.between((title else panic("a dish has a name")) + 1, lines.size)
-  while outline.is_among_options(lines, at) { at += 1 }
+  at = outline.top_level_place(edit rng, lines, (title else panic("a dish has a name")) + 1)
   lines.insert(at, "Tea needs Milk")
   expect reading_of(with_any_ends(lines, edit rng))
     == :refused(at + 1, "no option is called \"Tea\"")
