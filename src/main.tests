@@ -350,6 +350,18 @@ test "a group that's commented out whole is fine, and so are other comments" wit
   })
 }
 
+test "a name may be numbered with a full-width or an Arabic digit" with scenarios {
+  input = "Dish: Lunch\nSet: pick 1\n  Plain\n  #\u{ff12} Combo\n  #\u{663} Combo\n"
+    + "Drink: pick 1\n  Tea\n  Cola\n"
+    + "#\u{ff12} Combo excludes any Drink\n#\u{663} Combo needs Tea and Cola\n"
+  stdout = "Lunch: Plain is in every order\nLunch: #\u{ff12} Combo can never be ordered\n"
+    + "Lunch: #\u{663} Combo can never be ordered\n"
+
+  with_tool(() => {
+    expect run_command("--check", input: input) == CommandResult { exit_code: 4, stdout }
+  })
+}
+
 test "a dish that the search couldn't settle doesn't pass --check" with scenarios {
   with_tool(() => {
     expect run_command("soup.dish --check --limit 0 -o soup.svg") == CommandResult {
