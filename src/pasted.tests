@@ -269,6 +269,16 @@ test "every other character stays in a name, and makes it differ" {
   }
 }
 
+test "a line that begins with # is read just when a decimal digit comes next" {
+  set_time_limit(120s)
+  refused = Set.of(chars_in(refused_ranges))
+  for c in chars_in([(0, 0x10ffff)]) {
+    if refused.has(c) { continue }
+    is_read = parse("Dish: D\nG: pick 1\n a\n #{c}").options.size == 2
+    expect is_read == (unicode.category(c) == :decimal_number)
+  }
+}
+
 test "letters of different alphabets differ, even if they look alike" {
   expect reading_of("{ramen}C\u{43e}rn needs Miso")
     == :refused(7, "no option is called \"C\u{43e}rn\"")
