@@ -65,7 +65,6 @@
   then be read in two ways is refused, but a reading with one option on each side comes before a list.
 - If a group is called "Sides: Pick 2", then `Dip needs any Sides: Pick 2` is a rule, unless options
   are indented below it. Then it's a group's heading.
-- A line that begins with `#` and a digit, such as "#1 Combo", isn't a comment.
 - A line is only indented deeper than a comment if its indent begins with the comment's, so a tab
   isn't deeper than a space.
 - Only the first mistake in a file is reported, and mistakes in the outline come before those in rules.

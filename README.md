@@ -69,6 +69,9 @@ line does. Case doesn't matter.
 A rule goes on one line, before, between or after the top-level groups. An indented line that follows
 a rule is refused, even with blank lines or comments between them.
 
+A line that begins with `#` and a decimal digit of any script, such as "#2 Combo" or "#２ Combo", isn't
+a comment. "²" and "②" aren't decimal digits.
+
 To comment out a group, put a `#` on its options too. A comment that ends with a colon, "pick" and
 valid limits, such as `# of patties: pick 1`, is refused if the next line is indented deeper. Blank
 lines, and comments that are indented deeper, don't count as that line.

@@ -208,7 +208,7 @@ fn Line.check_place(self) {
 
 // Menus have names such as "#1 Combo", which mustn't vanish.
 fn is_comment(content: Str) -> Bool {
-  content.starts_with("#") and content.get(1)?.is_digit() != true
+  content.starts_with("#") and not (content.decode_char(1) is some((c, _)) and unicode.is_digit(c))
 }
 
 fn dish_name(title: Str) -> Text? {
