@@ -362,6 +362,22 @@ test "a name may be numbered with a full-width or an Arabic digit" with scenario
   })
 }
 
+test "a list isn't listed as the one option that its usual wording names" with scenarios {
+  dish = "Dish: Fries\nSize: pick 1\n  Kids\n  Large\n"
+    + "Seasoning: pick any\n  Salt\n  Pepper\n  Salt and Pepper\n"
+    + "Kids excludes Salt, Pepper\nLarge needs Salt, and Pepper\n"
+
+  with_tool(() => {
+    write_file("a.dish", dish)
+    write_file("a.svg", "<svg>\nDish: Fries\n</svg>\n")
+    expect run_command("--check a.dish -o a.svg")
+      == CommandResult { stdout: "Fries: every option can be ordered, and none is forced\n" }
+    expect read_file("a.svg") is some(svg)
+      and svg.contains(">Kids excludes Salt, Pepper<")
+      and svg.contains(">Large needs Salt, and Pepper<")
+  })
+}
+
 test "a dish that the search couldn't settle doesn't pass --check" with scenarios {
   with_tool(() => {
     expect run_command("soup.dish --check --limit 0 -o soup.svg") == CommandResult {
