@@ -1,8 +1,9 @@
 // These tests read the panels back from a whole diagram, and compare them with its picture.
+import random
 import ./analysis { analyze }
 import ./diagram
 import ./model
-import ./outline
+import ./outline { one_of }
 import ./paint { is_dashed, painted }
 import ./parse { parse }
 import ./picture { Look, has_filled_arc, links_by_number, look_of, picture_in }
@@ -51,21 +52,26 @@ fn rows_of(panel: Element) -> List<Row> {
   rows
 }
 
+fn usual_words(dish: Dish, at: Int) -> Text {
+  rule = dish.rules[at]
+  word = if rule.demand.kind == :needs { "needs" } else { "excludes" }
+  items = Set.of(rule.items).keys().map(item => match item {
+    :option(option) => outline.option_label(dish, option)
+    :any_of(group) => "any {outline.group_label(dish, group)}"
+  })
+
+  last_word = if rule.demand == :one_of { "or" } else { "and" }
+  last = items.size - 1
+  list = if last == 0 { items[0] } else { "{items[..last].join(", ")} {last_word} {items[last]}" }
+  "{outline.option_label(dish, rule.subject)} {word} {list}"
+}
+
 fn expect_rules_listed(dish: Dish, page: Element) {
   links = links_by_number(picture_in(page))
   rows = rows_under(page, "Rules")
   expect rows.size == dish.rules.size
-  for at, rule in dish.rules {
-    word = if rule.demand.kind == :needs { "needs" } else { "excludes" }
-    items = Set.of(rule.items).keys().map(item => match item {
-      :option(option) => outline.option_label(dish, option)
-      :any_of(group) => "any {outline.group_label(dish, group)}"
-    })
-
-    last_word = if rule.demand == :one_of { "or" } else { "and" }
-    last = items.size - 1
-    list = if last == 0 { items[0] } else { "{items[..last].join(", ")} {last_word} {items[last]}" }
-    expect rows[at].words == "{outline.option_label(dish, rule.subject)} {word} {list}"
+  for at in 0..dish.rules.size {
+    expect rows[at].words == usual_words(dish, at)
     expect rows[at].icon.words() == "{picture.number_of(links[at])}"
       and look_of(rows[at].icon) == look_of(links[at])
   }
@@ -85,6 +91,77 @@ test "a long list of rules keeps its numbers from one column to the next" {
   page = page_of(dish)
   expect picture.panels_in(page).size == 5
   expect_rules_listed(dish, page)
+}
+
+// Returns a dish with no rules, whose names can also be read as lists or rules.
+fn confusing_dish(seed: u32) -> Dish {
+  var rng = random.new(seed), dish = model.with_rules(model.random_dish(seed), [])
+  var options: List<Text> = ["a", "b", "a and b", "a or b", "b, a", "any G", "any H"]
+  var groups: List<Text> = ["G", "H", "G or a", "a needs b", "b excludes G", "G: pick 1"]
+  rng.shuffle(edit groups)
+  for at, group in copy dish.groups {
+    dish.groups[at].name = groups.get(at) else group.name
+    rng.shuffle(edit options)
+    for place, option in group.options { dish.options[option].name = options[place] }
+  }
+
+  dish
+}
+
+// Returns a list, written in any way. It may well be refused.
+fn any_list_rule(dish: Dish, edit rng: random.Rng) -> Text {
+  var options = List<Text>(), groups = List<Text>()
+  for at, option in dish.options {
+    path = outline.path_to(dish, at)
+    options += [option.name, path.join(">")]
+    groups += ["any {path[path.size - 2]}", "ANY {path[..path.size - 1].join(" > ")}"]
+  }
+
+  more = rng.below(3)
+  var text = one_of(edit rng, options) + one_of(edit rng, [" needs ", "\tExcludes "])
+  text += one_of(edit rng, if more == 0 { groups } else { options })
+  for _ in 0..more {
+    text += one_of(edit rng, [",", ",  ", " and ", ", and ", " or ", ", or "])
+    text += one_of(edit rng, options + options + groups)
+  }
+
+  text
+}
+
+type Meaning { subject: Size, is_exclusion: Bool, is_choice: Bool, options: List<Size> }
+
+// Returns what the rule means in the dish's file, or none if it's refused there.
+fn meaning_of(rule_line: Str, file: Str) -> Meaning? {
+  dish = parse("{file}\n{rule_line}") catch _ { return none }
+  rule = try dish.rules.first()
+  options = model.options_of(rule, dish).sorted()
+  Meaning {
+    subject: rule.subject,
+    is_exclusion: rule.demand == :none_of,
+    is_choice: rule.demand == :one_of and options.size > 1,
+    options,
+  }
+}
+
+test "each list means the same when it's copied back, and is as written only if need be" (
+  seed: u32,
+) {
+  var rng = random.new(seed)
+  bare = confusing_dish(seed)
+  file = outline.text_of(bare, seed)
+  written = List
+    .filled_by(40, _ => any_list_rule(bare, edit rng))
+    .filter(line => meaning_of(line, file) is not none)
+  dish = parse("{file}\n{written.join("\n")}")
+  rows = rows_under(page_of(dish, steps: 0), "Rules")
+  for at, line in written {
+    meaning = meaning_of(line, file)
+    expect meaning_of(rows[at].words, file) == meaning
+
+    usual = usual_words(dish, at)
+    expect rows[at].words
+      == if meaning_of(usual, file) == meaning { usual } else { line.words().list().join(" ") }
+  }
 }
 
 test "the findings are all shown, each beside its own mark" (seed: u32, is_hurried: Bool) {
