@@ -27,6 +27,7 @@
 14. A dish with no branching `excludes` link gives the same diagram as before such links had a
     circle at the left option.
 15. Saving a diagram never replaces a dish.
+16. Each list in the diagram's list of rules, copied back into its dish, means the same rule.
 
 ## Other rules that a user would notice
 - A group shows both what staff wrote and what the rules leave. Its box has what was written, and its
@@ -51,8 +52,10 @@
   "or", or has a name that needs a path. So does an item that's both an option and `any GROUP`.
 - A list with nothing before or after a separator is refused with "a name is missing".
 - A rule that reaches only one option, as `Dip needs Egg or Egg` does, isn't labelled "or".
-- The list of rules gives each item once, in the order written, with commas and a last "and" or "or".
-  After `excludes` that's always "and".
+- A rule's usual wording gives each item once, in the order written, with commas and a last "and" or
+  "or". After `excludes` that's always "and". It reads back as the same rule if it asks the same of
+  the same options, so `Dip needs Egg or Egg` is listed as "Dip needs Egg".
+- A reason that quotes a whole rule words it as the list of rules does.
 - A reason has a phrase for each branch to blame. One with more than eight causes gives each rule's
   number once, with the options of its branches unless all of them are to blame.
 - A link's number, and its "or", stand between the left option and the nearest branch, on a side

@@ -136,6 +136,10 @@ An `excludes` link is dashed, with a bar at each end. If it has several branches
 end has a circle instead, and that dish's key explains it: `Vegan excludes Chicken and Shrimp` doesn't
 say that Chicken excludes Shrimp.
 
+The list of rules words a list with commas and a last "and" or "or". Where that would read back as a
+different rule, or be refused, the rule is listed as it was written, with single spaces. So beside an
+option "Salt and Pepper", `Kids excludes Salt, Pepper` keeps its comma.
+
 ## What's proved, and what's only tested
 
 The proofs cover the steps between reading and drawing: the dish as it was read, the solver's answers,

@@ -30,7 +30,13 @@ pub table Demand | kind: RuleKind {
 }
 
 pub type Item = option(Size) | any_of(group: Size)
-pub data Rule { subject: Size, demand: Demand, items: List<Item> }
+
+pub data Rule {
+  subject: Size,
+  demand: Demand,
+  items: List<Item>,
+  as_written: Text? = none,  // This is only kept for a list whose usual wording would be misread.
+}
 
 // A part of a rule that's solved and blamed by itself. An order with the subject needs at least one
 // of the targets, or excludes them all.
@@ -148,6 +154,14 @@ pub fn Dish.has_choice(self) -> Bool { @rules.any(rule => @is_choice(rule)) }
 
 pub fn Dish.is_branching_exclusion(self, rule: Rule) -> Bool {
   rule.demand == :none_of and @targets(rule).size > 1
+}
+
+// Whether the rules ask the same of the same options, however their items name them.
+pub fn Dish.is_same_rule(self, rule: Rule, other: Rule) -> Bool {
+  rule.subject == other.subject
+    and rule.demand.kind == other.demand.kind
+    and @is_choice(rule) == @is_choice(other)
+    and Set.of(@targets(rule)) == Set.of(@targets(other))
 }
 
 // A rule that needs one of its targets is a single clause. Any other has a clause for each.

@@ -5,10 +5,11 @@ import ./draw_tree { draw_arc, marked_box }
 import ./lettering { Font }
 import ./marks { Blame }
 import ./names { Names }
-import ./report { Entry, rule_text }
+import ./report { Entry }
 import ./shapes { label, tag }
 import ./tree { Node }
 import ./verdict { Verdict }
+import ./wording { rule_text }
 
 const title_font = Font { size: 15, is_bold: true }
 const heading_font = Font { size: 13, is_bold: true }

@@ -93,6 +93,20 @@ test "a long list of rules keeps its numbers from one column to the next" {
   expect_rules_listed(dish, page)
 }
 
+test "a list is listed as written just where its usual wording would mislead" {
+  text = "Dish: Fries\nSize: pick 1\n Kids\n Large\n  Dip: pick 1\n   Mayo\n"
+    + "Seasoning: pick any\n Salt\n Pepper\n Salt and Pepper\n Chili\n Any dip\n"
+  (rule, listed) = each(
+    ("kids  EXCLUDES\tSalt,Pepper ", "kids EXCLUDES Salt,Pepper"),
+    ("Kids excludes Chili or Salt or Pepper", "Kids excludes Chili or Salt or Pepper"),
+    ("Chili needs any Large > Dip", "Chili needs any Large > Dip"),
+    ("Kids excludes Salt, Pepper, Chili", "Kids excludes Salt, Pepper and Chili"),
+    ("Kids needs Salt or Salt", "Kids needs Salt"),
+  )
+
+  expect rows_under(page_of(parse(text + rule)), "Rules")[0].words == listed
+}
+
 // Returns a dish with no rules, whose names can also be read as lists or rules.
 fn confusing_dish(seed: u32) -> Dish {
   var rng = random.new(seed), dish = model.with_rules(model.random_dish(seed), [])

@@ -7,6 +7,7 @@ import ./dish {
 import ./invisible
 import ./lists { Split, Splitter, after_any, is_list }
 import ./names { Names, key_of }
+import ./wording { usual_wording }
 
 pub data Mistake { line: Int, problem: Problem }
 
@@ -139,9 +140,12 @@ pub fn parse(text: Str) -> Dish {
   var dish = take outline.dish
   splitter = Splitter.new(dish)
   for line in rule_lines {
-    dish.add_rule(parse_rule(line.content, dish, splitter) catch problem {
+    var rule = parse_rule(line.content, dish, splitter) catch problem {
       fail Mistake { line: line.number, problem }
-    })
+    }
+
+    rule.as_written = wording_to_keep(rule, line.content, dish, splitter)
+    dish.add_rule(rule)
   }
 
   dish
@@ -401,6 +405,17 @@ fn parse_rule(content: Str, dish: Dish, splitter: Splitter) -> Rule {
   demand = demand_of(kind, items, split) else fail Problem.all_or_one
   if items.any(item => is_only(item, subject, dish)) { fail Problem.rule_on_itself }
   Rule { subject, demand, items }
+}
+
+// Returns the rule's line, with single spaces, if it's a list whose usual wording would be refused
+// or read as another rule. For example, "Salt and Pepper" may be an option of its own.
+fn wording_to_keep(rule: Rule, content: Str, dish: Dish, splitter: Splitter) -> Text? {
+  if rule.items is [:option(_)] { return none }
+  (written, usual) = (tidy(content), usual_wording(rule, splitter.names))
+  if usual == written { return none }
+
+  read_back = parse_rule(usual, dish, splitter) catch _ { return written }
+  if read_back == rule or dish.is_same_rule(rule, read_back) { none } else { written }
 }
 
 fn parse_items(text: Str, splitter: Splitter) -> (List<Item>, Split) {

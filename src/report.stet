@@ -4,21 +4,12 @@ import ./dish { Clause, Dish, Rule }
 import ./names { Names }
 import ./orders { Cause }
 import ./verdict { Verdict }
+import ./wording { listed, rule_text }
 
 pub data Entry { verdict: Verdict, heading: Text, details: List<Text> = [] }
 
 // A reason with more causes than this gives its rules by number alone.
 const max_spelled_out = 8
-
-pub fn rule_text(rule: Rule, names: Names) -> Text {
-  items = Set.of(rule.items).map(item => match item {
-    :option(option) => names.option(option)
-    :any_of(group) => "any {names.group(group)}"
-  })
-
-  list = listed(items, if rule.demand == :one_of { "or" } else { "and" })
-  "{names.option(rule.subject)} {rule.demand.kind} {list}"
-}
 
 // Gives a rule that's blamed whole, or else one branch as if it were a rule of its own.
 fn clause_text(clause: Clause, dish: Dish, names: Names) -> Text {
@@ -26,7 +17,7 @@ fn clause_text(clause: Clause, dish: Dish, names: Names) -> Text {
   blamed = if rule.demand == :one_of {
     rule
   } else {
-    Rule { ..rule, items: [:option(clause.targets[0])] }
+    Rule { ..rule, items: [:option(clause.targets[0])], as_written: none }
   }
 
   "{rule_text(blamed, names)} (rule {clause.rule + 1})"
@@ -150,10 +141,4 @@ fn number_text(clauses: [Clause], dish: Dish, names: Names) -> Text {
   blamed = clauses.flat_map(clause => clause.targets)
   if blamed.size == dish.targets(dish.rules[rule]).size { return "{rule + 1}" }
   "{rule + 1} (for {listed(blamed.map(option => names.option(option)))})"
-}
-
-// Returns "a", "a and b" or "a, b and c".
-fn listed(items: [Text], last_word: Str = "and") -> Text {
-  if items.size <= 1 { return items.join("") }
-  "{items[..items.size - 1].join(", ")} {last_word} {items[items.size - 1]}"
 }

@@ -51,6 +51,12 @@ test "a rule that needs one of several is named whole" {
     == "Because a needs any G (rule 1), a excludes b (rule 2) and a excludes c (rule 2)."
 }
 
+test "a reason quotes a whole rule as the list of rules does, and a branch by itself" {
+  text = "Dish: D\nG: pick any\n a\n b\n c\n b or c\n b and c\n"
+  expect report_on("{text}a  needs b, or c\na excludes b, c")[1]
+    == "Because a needs b, or c (rule 1), a excludes b (rule 2) and a excludes c (rule 2)."
+}
+
 test "a long reason gives each number once, and names the branches if only some are to blame" {
   text = "Dish: D\nG: pick 1\n a\n b\n c\n d\n e\n f\n g\n h\nH: pick any\n x\n y\n"
   expect report_on("{text}x excludes a, y and b\nx excludes c, d, e, f, g and h")[1]
