@@ -228,6 +228,9 @@ fn Outline.add(edit self, line: Line) {
   proved require @is_sound()
   claim if succeeds { @is_sound() }
 
+  // A rule only comes here if it's below a hidden heading, and its indent mustn't end a group.
+  if line.hidden_heading is not none and is_rule(line.content) { line.check_place() }
+
   (indent, rest) = split_indent(line.content)
   while @levels.size > 1 and not is_deeper(indent, @levels[@levels.size - 1].indent) {
     invariant @is_sound()
