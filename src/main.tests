@@ -3,6 +3,7 @@ import random
 import server/scenarios {
   CommandResult, check_all_or_nothing, read_file, read_file_bytes, run_command, write_file,
 }
+import ./outline { one_of }
 
 const ramen: [u8] = embed "../examples/ramen.dish"
 const soup = "Dish: Soup\nBroth: pick 1\n Miso\n Shio\n"
@@ -172,8 +173,6 @@ test "another dish's file isn't replaced either" with scenarios {
       == CommandResult { stdout: "Soup: Miso is in every order\n" }
   })
 }
-
-fn one_of(edit rng: random.Rng, texts: [Str]) -> Text { texts[rng.below(texts.size)] }
 
 // Returns blank lines and comments, and then a line that gives a dish's name, or doesn't.
 fn opening_lines(edit rng: random.Rng, is_dish: Bool) -> List<u8> {

@@ -129,4 +129,4 @@ fn any_case(edit rng: random.Rng, text: Str) -> Text {
   one_of(edit rng, [text, text.upper_ascii(), text.lower_ascii()])
 }
 
-pub fn one_of(edit rng: random.Rng, texts: [Text]) -> Text { texts[rng.below(texts.size)] }
+pub fn one_of(edit rng: random.Rng, texts: [Str]) -> Text { texts[rng.below(texts.size)] }
