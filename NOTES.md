@@ -1,10 +1,11 @@
 # Notes
 
 ## Open questions about the spec
-- What should `--check` do when the search leaves an option undecided? Its ticket only gives 4 for
-  "can never be ordered" and 0 for "they all can", and either would be a guess (rule 5). For now,
-  each such option gets a line, "Ramen: Kimchi is undecided", and the exit code is 5 unless another
-  option is impossible. So a script that only passes 0 holds the dish back.
+- Is a lone `any GROUP` a list? The ticket on misleading wording speaks of "a list of several items",
+  but also says that each list must read back (rule 16). For now it's one: beside an option "Any dip",
+  `Chili needs any Large > Dip` is listed as written, and not as "Chili needs any Dip".
+- Should `-o` spare a dish that was saved as UTF-16? For now it's replaced, since files are only read
+  as UTF-8, and so its first line gives no name.
 
 ## Rules that must always hold
 1. An option is crossed out only when no valid order can contain it.
@@ -21,11 +22,13 @@
 9. A rule allows exactly the orders that README.md's table of rules says.
 10. Writing an "and" or `excludes` list out as separate rules changes no mark and no arc, where the
     search settles both.
-11. A dish that was accepted before rules could have lists still gives the same diagram.
+11. A dish that was accepted before rules could have lists still gives the same diagram. README.md's
+    rules outrank this for an indented line below a rule, a comment that ends like a heading, `#` and
+    a digit, and a list that's listed as written.
 12. `--check` calls an option impossible, unavoidable or forced exactly when the diagram does.
 13. The diagram that's saved with `--check` is the same as without it.
 14. A dish with no branching `excludes` link gives the same diagram as before such links had a
-    circle at the left option.
+    circle at the left option. The same rules outrank this as rule 11.
 15. Saving a diagram never replaces a dish.
 16. Each list in the diagram's list of rules, copied back into its dish, means the same rule.
 

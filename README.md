@@ -117,6 +117,14 @@ that it can be read in "two ways". Then write `Salt, Pepper` for the two options
 pepper" a rule of its own. With none, the message quotes the piece where the furthest reading
 stopped, up to the next separator. Each refusal exits with 1 and gives the line.
 
+## Slips that get no message
+
+- "#16 inch" is an option. To comment it out, write "# 16 inch".
+- If a top-level group and a nested one share a name, the bare name means the top-level one.
+- Adding an option such as "Ham and cheese" or "Any sauce" changes what a rule with that right side
+  means.
+- Among a group's options, a line with "exclude" or "excludes:" is just another option.
+
 ## Reading the diagram
 
 | Mark | Meaning |
@@ -187,7 +195,8 @@ crash: indexes and arithmetic are checked at run time.
 These are only tested, on examples and on random dishes of up to 30 options:
 - **Reading.** A dish that's written out, in any of the format's styles, reads back as the same dish.
   Line ends and invisible characters, put anywhere in such files, do just what "Writing a dish" says.
-  Splitting a list agrees with a model that tries every split.
+  Splitting a list agrees with a model that tries every split. A wrapped rule, or a heading that's
+  commented out without its options, is refused.
 - **Solving.** Against a model that tries every order, small dishes are settled, no reason names a
   group that it could spare, and no further reason is left out. Writing a list out as separate rules
   changes no mark, arc or color.
@@ -195,6 +204,8 @@ These are only tested, on examples and on random dishes of up to 30 options:
   arrows, its circles, its branches, its "or" labels and its rules' numbers. With the style sheet
   applied, its marks, arcs and highlights agree with the model on small dishes, branch by branch.
 - **The panels.** The list of rules and the key agree with the picture, and the findings are true.
+  Each list in the list of rules, copied back into its dish, means the same rule.
+- **Saving.** `-o` spares a file just when it begins with a dish's name.
 - **The check.** Its lines agree with the model on small dishes, and with the picture at high and low
   limits. On examples, the command prints them, exits with the chosen code and saves the same diagram.
 - **The layout.** Everything is on the page, and no box, link, label or word hides another.

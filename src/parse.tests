@@ -70,6 +70,12 @@ test "a numbered name isn't a comment" {
   expect dish.options.map(option => option.name) == ["#1 Combo"]
 }
 
+test "a size after a \"#\", or a rule with a slip in its word, is an option" {
+  name = each("#16 inch", "a exclude b", "a excludes: b")
+  dish = parse("Dish: D\nG: pick 1\n a\n b\n {name}\n # 16 inch")
+  expect dish.options.map(option => option.name) == ["a", "b", name]
+}
+
 test "limits that make no sense are refused" {
   limits = each("", "some", "-1", "2 to 1", "1 to", "1.5", "99999999999999999999")
   expect mistake_in("Dish: D\nG: pick {limits}\n a\n b") == (2, :bad_limits)
