@@ -19,6 +19,7 @@ output can't be written.
 
 `-o` never replaces a dish. It's refused with 2 for any regular file whose first line, apart from
 blank lines and comments, gives a dish's name, whatever mistakes follow. Other files are replaced.
+A file that was saved as UTF-16 isn't a dish, so it's replaced too.
 
 ## Checking a dish
 
@@ -133,7 +134,7 @@ stopped, up to the next separator. Each refusal exits with 1 and gives the line.
 | Gold, "unavoidable" | Every valid order has it. The rules to blame are amber. |
 | Pale gold, "forced here" | It can't be left out once the option above it is picked. |
 | Dashed violet, "undecided" | The search reached its limit. |
-| The tag on an arc | The fewest and the most picks in any valid order that offers the group. It says "really" if that's narrower than written, and `?` for a number that's undecided. |
+| The tag on an arc | The fewest and the most picks in any valid order that offers the group. It says "really" if that's narrower than the limits in the group's box, which are as written, and `?` for a number that's undecided. |
 
 A rule has one number and one link, with a branch to each option. A link that needs just one of
 several options is labelled "or", and is blamed whole. Any other list is blamed branch by branch:
