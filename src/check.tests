@@ -1,7 +1,7 @@
 import ./analysis { Finding, Span, analyze }
 import ./diagram
 import ./model
-import ./outline
+import ./writer
 import ./paint { painted }
 import ./parse { parse }
 import ./picture { picture_in, verdicts_in }
@@ -12,13 +12,13 @@ import ./verdict { Verdict }
 fn expected_for(dish: Dish, verdicts: [Verdict]) -> (Text, u8) {
   var said = List<Text>()
   for option, verdict in verdicts {
-    name = outline.option_label(dish, option)
+    name = writer.option_label(dish, option)
     match (verdict, dish.parent(option)) {
       (:free, _) => {}
       (:impossible, _) => said.push("{name} can never be ordered")
       (:unavoidable, _) => said.push("{name} is in every order")
       (:implied, some(parent)) =>
-        said.push("{name} can't be left out once {outline.option_label(dish, parent)} is picked")
+        said.push("{name} can't be left out once {writer.option_label(dish, parent)} is picked")
       (:implied, none) => panic("a forced option is nested")
       (:undecided, _) => said.push("{name} is undecided")
     }

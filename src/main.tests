@@ -3,7 +3,7 @@ import random
 import server/scenarios {
   CommandResult, check_all_or_nothing, read_file, read_file_bytes, run_command, write_file,
 }
-import ./outline { one_of }
+import ./writer { random_text }
 
 const ramen: [u8] = embed "../examples/ramen.dish"
 const soup = "Dish: Soup\nBroth: pick 1\n Miso\n Shio\n"
@@ -181,10 +181,10 @@ fn opening_lines(edit rng: random.Rng, is_dish: Bool) -> List<u8> {
   titles = ["Dish: Soup", "dish:Cr?me", " DISH : a: b", "Di\u{ad}sh\u{fe0f}: 麺", "Dish: a\u{0}"]
   others = ["<svg>", "Dish:", "Dish: \u{200d}", "Dish", "Dishes: Soup", "#1 Dish: Soup", "?\u{0}"]
 
-  line_end = one_of(edit rng, ["\n", "\r\n", "\r"])
-  var text = one_of(edit rng, ["", "\u{feff}"])
-  for _ in 0..rng.below(5) { text += one_of(edit rng, ignored) + line_end }
-  text += one_of(edit rng, if is_dish { titles } else { others }) + line_end
+  line_end = random_text(edit rng, ["\n", "\r\n", "\r"])
+  var text = random_text(edit rng, ["", "\u{feff}"])
+  for _ in 0..rng.below(5) { text += random_text(edit rng, ignored) + line_end }
+  text += random_text(edit rng, if is_dish { titles } else { others }) + line_end
 
   // Each "?" stands for a byte that isn't UTF-8.
   text.bytes.map(byte => if byte == '?' { 0xe8 } else { byte })
@@ -197,7 +197,7 @@ test "a file is spared just when it begins with a dish's name, whatever follows"
 ) with scenarios {
   var rng = random.new(seed)
   before = concat([opening_lines(edit rng, is_dish), rest else copy soup.bytes])
-  arguments = one_of(edit rng, ["", "soup.dish", "--check", "--check soup.dish"])
+  arguments = random_text(edit rng, ["", "soup.dish", "--check", "--check soup.dish"])
   with_tool(() => {
     write_file("out", before)
     result = run_command("{arguments} -o out", input: soup)

@@ -2,11 +2,11 @@
 import random
 import ./dish { Dish }
 import ./model
-import ./outline { one_of }
+import ./writer { random_text }
 import ./parse { Mistake, parse }
 
 fn lines_of(dish: Dish, style: u32) -> List<Text> {
-  outline.text_of(dish, style).lines().map(line => copy line)
+  writer.text_of(dish, style).lines().map(line => copy line)
 }
 
 fn mistake_in(lines: [Text]) -> Mistake? {
@@ -30,8 +30,8 @@ test "wherever a rule stands, and wherever it's wrapped, its tail is refused" (
     words = line.words().list()
     cut = rng.between(1, words.size - 1)
     head = words[..cut].join(" ")
-    gap = List.filled_by(rng.below(3), _ => one_of(edit rng, ["", "# A note", "    # A note"]))
-    tail = one_of(edit rng, [" ", "  ", "    ", "\t"]) + words[cut..].join(" ")
+    gap = List.filled_by(rng.below(3), _ => random_text(edit rng, ["", "# A note", "    # A note"]))
+    tail = random_text(edit rng, [" ", "  ", "    ", "\t"]) + words[cut..].join(" ")
     mistake = mistake_in(lines[..at] + [head] + gap + [tail] + lines[at + 1..])
     (head_line, tail_line) = (at + 1, at + gap.size + 2)
     if not is_rule(head) {
@@ -63,7 +63,7 @@ test "a group is commented out whole, or else refused, so its options never join
     start = lines.find_where(line => line.trim().starts_with("{group.name}:"))
       else panic("a group has a heading")
     var changed = copy lines
-    changed[start] = commented_out(lines[start], one_of(edit rng, ["#", "# ", "## "]))
+    changed[start] = commented_out(lines[start], random_text(edit rng, ["#", "# ", "## "]))
     expect mistake_in(changed) is some(mistake)
       and mistake.line == start + 1
       and mistake.problem.message().contains("comment out")
@@ -76,13 +76,13 @@ test "a group is commented out whole, or else refused, so its options never join
     }
 
     others = List
-      .filled_by(dish.options.size, option => outline.path_to(dish, option))
+      .filled_by(dish.options.size, option => writer.path_to(dish, option))
       .filter(path => not path.has(group.name))
     if others.is_empty() {
       expect mistake_in(changed)?.problem == :no_groups
     } else {
       rest = parse(changed.join("\n"))
-      expect List.filled_by(rest.options.size, option => outline.path_to(rest, option)) == others
+      expect List.filled_by(rest.options.size, option => writer.path_to(rest, option)) == others
     }
   }
 }

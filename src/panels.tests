@@ -3,7 +3,7 @@ import random
 import ./analysis { analyze }
 import ./diagram
 import ./model
-import ./outline { one_of }
+import ./writer { random_text }
 import ./paint { is_dashed, painted }
 import ./parse { parse }
 import ./picture { Look, has_filled_arc, links_by_number, look_of, picture_in }
@@ -56,14 +56,14 @@ fn usual_words(dish: Dish, at: Int) -> Text {
   rule = dish.rules[at]
   word = if rule.demand.kind == :needs { "needs" } else { "excludes" }
   items = Set.of(rule.items).keys().map(item => match item {
-    :option(option) => outline.option_label(dish, option)
-    :any_of(group) => "any {outline.group_label(dish, group)}"
+    :option(option) => writer.option_label(dish, option)
+    :any_of(group) => "any {writer.group_label(dish, group)}"
   })
 
   last_word = if rule.demand == :one_of { "or" } else { "and" }
   last = items.size - 1
   list = if last == 0 { items[0] } else { "{items[..last].join(", ")} {last_word} {items[last]}" }
-  "{outline.option_label(dish, rule.subject)} {word} {list}"
+  "{writer.option_label(dish, rule.subject)} {word} {list}"
 }
 
 fn expect_rules_listed(dish: Dish, page: Element) {
@@ -126,17 +126,17 @@ fn confusing_dish(seed: u32) -> Dish {
 fn any_list_rule(dish: Dish, edit rng: random.Rng) -> Text {
   var options = List<Text>(), groups = List<Text>()
   for at, option in dish.options {
-    path = outline.path_to(dish, at)
+    path = writer.path_to(dish, at)
     options += [option.name, path.join(">")]
     groups += ["any {path[path.size - 2]}", "ANY {path[..path.size - 1].join(" > ")}"]
   }
 
   more = rng.below(3)
-  var text = one_of(edit rng, options) + one_of(edit rng, [" needs ", "\tExcludes "])
-  text += one_of(edit rng, if more == 0 { groups } else { options })
+  var text = random_text(edit rng, options) + random_text(edit rng, [" needs ", "\tExcludes "])
+  text += random_text(edit rng, if more == 0 { groups } else { options })
   for _ in 0..more {
-    text += one_of(edit rng, [",", ",  ", " and ", ", and ", " or ", ", or "])
-    text += one_of(edit rng, options + options + groups)
+    text += random_text(edit rng, [",", ",  ", " and ", ", and ", " or ", ", or "])
+    text += random_text(edit rng, options + options + groups)
   }
 
   text
@@ -162,7 +162,7 @@ test "each list means the same when it's copied back, and is as written only if 
 ) {
   var rng = random.new(seed)
   bare = confusing_dish(seed)
-  file = outline.text_of(bare, seed)
+  file = writer.text_of(bare, seed)
   written = List
     .filled_by(40, _ => any_list_rule(bare, edit rng))
     .filter(line => meaning_of(line, file) is not none)

@@ -1,5 +1,5 @@
 import ./model
-import ./outline
+import ./writer
 
 fn mistake_in(text: Str) -> (Int, Problem)? {
   _ = parse(text) catch mistake { return (mistake.line, mistake.problem) }
@@ -40,7 +40,7 @@ test "an outline becomes nested groups and options" {
 
 test "a dish reads back from its file, however that's written" (seed: u32, style: u32) {
   for dish in [model.wordy_dish(seed), model.namesake_dish(seed), model.jargon_dish(seed)] {
-    expect parse(outline.text_of(dish, style)) == dish
+    expect parse(writer.text_of(dish, style)) == dish
   }
 }
 
@@ -129,7 +129,7 @@ test "a path tells namesakes apart" {
 test "a shortened path is refused before it's taken for another option" (seed: u32, kept: u32) {
   dish = model.namesake_dish(seed)
   names = Names.new(dish)
-  paths = List.filled_by(dish.options.size, option => outline.path_to(dish, option))
+  paths = List.filled_by(dish.options.size, option => writer.path_to(dish, option))
   for option, path in paths {
     var steps = List<Text>()
     for at, step in path {

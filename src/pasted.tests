@@ -5,7 +5,7 @@ import ./analysis { analyze }
 import ./diagram
 import ./dish { Dish, Group, Option }
 import ./model
-import ./outline
+import ./writer
 import ./parse { parse }
 import ./verdict { Verdict }
 
@@ -73,7 +73,7 @@ fn any_dish(seed: u32) -> Dish {
 }
 
 fn lines_of(dish: Dish, style: u32) -> List<Text> {
-  outline.text_of(dish, style).lines().map(line => copy line)
+  writer.text_of(dish, style).lines().map(line => copy line)
 }
 
 // Returns a file that often has a mistake.
@@ -138,7 +138,7 @@ test "however each line ends, the whole dish is read, and lines are counted" (
   expect reading_of(with_any_ends(lines, edit rng)) == :accepted(dish)
 
   title = lines.find_where(line => line.contains(dish.name))
-  at = outline.top_level_place(edit rng, lines, (title else panic("a dish has a name")) + 1)
+  at = writer.top_level_place(edit rng, lines, (title else panic("a dish has a name")) + 1)
   lines.insert(at, "Tea needs Milk")
   expect reading_of(with_any_ends(lines, edit rng))
     == :refused(at + 1, "no option is called \"Tea\"")
@@ -245,7 +245,7 @@ test "names keep their kept characters" (seed: u32, style: u32) {
     insert_anywhere(edit option.name, kept[rng.below(kept.size)], edit rng)
   }
 
-  expect parse(outline.text_of(dish, style)) == dish
+  expect parse(writer.text_of(dish, style)) == dish
 }
 
 test "a kept character in an indent is no part of the name, unless it touches the name" {

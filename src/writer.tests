@@ -24,7 +24,7 @@ pub fn text_of(dish: Dish, seed: u32) -> Text {
     lines.insert(rng.between(0, lines.size), ignored)
   }
 
-  lines.join(one_of(edit rng, ["\n", "\r\n", " \n"]))
+  lines.join(random_text(edit rng, ["\n", "\r\n", " \n"]))
 }
 
 // Returns a place for a new line, from `first` on, that's before, between or after top-level
@@ -54,7 +54,7 @@ fn add_groups(edit lines: List<Text>, edit rng: random.Rng, dish: Dish, owner: S
 }
 
 fn deeper(edit rng: random.Rng, indent: Str) -> Text {
-  indent + one_of(edit rng, [" ", "  ", "    ", "\t"])
+  indent + random_text(edit rng, [" ", "  ", "    ", "\t"])
 }
 
 fn limits(edit rng: random.Rng, group: Group) -> Text {
@@ -78,7 +78,7 @@ fn list_of(edit rng: random.Rng, dish: Dish, rule: Rule) -> Text {
   // At least one separator has to have the word.
   var separators = List.filled_by(
     rule.items.size - 1,
-    at => one_of(edit rng, if at == 0 { with_word } else { with_word + [", ", ",", " , "] }),
+    at => random_text(edit rng, if at == 0 { with_word } else { with_word + [", ", ",", " , "] }),
   )
   rng.shuffle(edit separators)
   var text = ""
@@ -102,7 +102,7 @@ pub fn group_label(dish: Dish, group: Size) -> Text {
 
 fn reference(edit rng: random.Rng, dish: Dish, option: Size) -> Text {
   if not has_namesake(dish, option) and rng.chance(0.7) { return dish.options[option].name }
-  path_to(dish, option).join(one_of(edit rng, [" > ", ">"]))
+  path_to(dish, option).join(random_text(edit rng, [" > ", ">"]))
 }
 
 pub fn option_label(dish: Dish, option: Size) -> Text {
@@ -126,7 +126,7 @@ fn path_to_group(dish: Dish, at: Size) -> List<Text> {
 }
 
 fn any_case(edit rng: random.Rng, text: Str) -> Text {
-  one_of(edit rng, [text, text.upper_ascii(), text.lower_ascii()])
+  random_text(edit rng, [text, text.upper_ascii(), text.lower_ascii()])
 }
 
-pub fn one_of(edit rng: random.Rng, texts: [Str]) -> Text { texts[rng.below(texts.size)] }
+pub fn random_text(edit rng: random.Rng, texts: [Str]) -> Text { texts[rng.below(texts.size)] }
