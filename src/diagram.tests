@@ -4,6 +4,7 @@ import sha256
 import ./analysis { Finding, analyze }
 import ./dish { Item, Rule }
 import ./explain { Explanation }
+import ./helpers { example_dish, page_of, svg_of }
 import ./model
 import ./orders { Cause }
 import ./paint { Hue, is_dashed, lightness_of, painted }
@@ -14,14 +15,6 @@ import ./picture {
 }
 import ./svg { Element, read_svg }
 import ./verdict { Verdict }
-
-const ramen: [u8] = embed "../examples/ramen.dish"
-
-fn svg_of(dish: Dish, steps: Size = 10_000_000) -> Text { draw(dish, analyze(dish, steps)) }
-
-fn page_of(dish: Dish, steps: Size = 10_000_000) -> Element {
-  painted(read_svg(svg_of(dish, steps)))
-}
 
 // Each option, group and link has a line of the file to itself.
 fn elements(svg: Str, class: Str) -> List<Str> {
@@ -39,7 +32,7 @@ fn highlighted(svg: Str, blame: Str) -> List<Int> {
 }
 
 test "the example's mistakes are marked, and their rules are highlighted" {
-  svg = svg_of(parse(ramen.utf8_lossy()))
+  svg = svg_of(example_dish())
   for (class, name) in [
     ("impossible", "Truffle oil"),
     ("unavoidable", "Scallions"),
@@ -54,19 +47,19 @@ test "the example's mistakes are marked, and their rules are highlighted" {
 }
 
 test "the example's diagram has the same bytes as before rules could have lists" {
-  expect codec.hex(sha256.sha256(svg_of(parse(ramen.utf8_lossy()))))
+  expect codec.hex(sha256.sha256(svg_of(example_dish())))
     == "794c13de2da9e0f3a60432d959e82e59c4df3320bfe00b5066bf3641028ec230"
 }
 
 test "the panels give the findings, every rule and the key" {
-  svg = svg_of(parse(ramen.utf8_lossy()))
+  svg = svg_of(example_dish())
   for words in ["Truffle oil can never be ordered", "Butter needs Corn", "In every valid order"] {
     expect svg.contains(">{words}<")
   }
 }
 
 test "with no steps, everything is undecided, and nothing is crossed out or highlighted" {
-  svg = svg_of(parse(ramen.utf8_lossy()), steps: 0)
+  svg = svg_of(example_dish(), steps: 0)
   expect elements(svg, "option ").size == 17
   expect elements(svg, "option ")
     .all(line => line.contains(">undecided<") and not line.contains("cross"))
@@ -74,7 +67,7 @@ test "with no steps, everything is undecided, and nothing is crossed out or high
 }
 
 test "a low limit never gets an innocent rule highlighted" {
-  svg = svg_of(parse(ramen.utf8_lossy()), steps: each(10_000, 14_000, 20_000, 40_000))
+  svg = svg_of(example_dish(), steps: each(10_000, 14_000, 20_000, 40_000))
   expect highlighted(svg, "forbids").all(rule => [2, 8, 9].has(rule))
   expect highlighted(svg, "forces").all(rule => [3, 5, 6, 7].has(rule))
 }
@@ -129,13 +122,13 @@ test "the picture shows the dish that was written" (seed: u32, is_wordy: Bool) {
 }
 
 test "the example's picture shows the example" {
-  dish = parse(ramen.utf8_lossy())
+  dish = example_dish()
   page = page_of(dish)
   expect dish_in(picture_in(page)) == dish and page.one("title").text == "House Ramen"
 }
 
 test "the example's rules are painted red and amber, and its exclusions are dashed" {
-  picture = picture_in(page_of(parse(ramen.utf8_lossy())))
+  picture = picture_in(page_of(example_dish()))
   expect link_hues(picture)
     == [:plain, :red, :amber, :plain, :amber, :amber, :amber, :red, :red, :plain]
   expect links_by_number(picture).map(link => is_dashed(link.one("wire")))
@@ -192,7 +185,7 @@ test "at any limit, a mark or a number is true or is shown as undecided" (seed: 
 }
 
 test "every line can be seen, and all words stand out from what's behind them" {
-  page = page_of(parse(ramen.utf8_lossy()), steps: each(0, 10_000_000))
+  page = page_of(example_dish(), steps: each(0, 10_000_000))
   paper = lightness_of(page.one("paper"), "fill") else panic("the paper is painted")
   for path in page.all("path") {
     if path.attributes.has("stroke-width") { expect path.number("stroke-width") >= 1.0 }

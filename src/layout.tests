@@ -1,14 +1,11 @@
 // These tests check that nothing on the finished page hides anything else.
-import ./analysis { analyze }
-import ./diagram
 import ./dish { Dish, Rule }
+import ./helpers { example_dish, svg_of }
 import ./lettering { Font }
 import ./model
 import ./parse { parse }
 import ./picture { box_of, links_in, panels_in, picture_in }
 import ./svg { Element, Frame, Point, frame_of, read_svg }
-
-const ramen: [u8] = embed "../examples/ramen.dish"
 
 // The width is the program's own estimate, since the viewer chooses the font.
 fn extent_of(shape: Element) -> Frame {
@@ -61,7 +58,7 @@ fn runs_along(a: Frame, b: Frame) -> Bool {
 }
 
 fn expect_clear_page(dish: Dish, steps: Size) {
-  page = read_svg(diagram.draw(dish, analyze(dish, steps)))
+  page = read_svg(svg_of(dish, steps))
   paper = Frame { left: 0.0, top: 0.0, right: page.number("width"), bottom: page.number("height") }
   expect page.one("paper").frame() == paper
   expect page.attribute("viewbox") == "0 0 {paper.right} {paper.bottom}"
@@ -157,7 +154,7 @@ fn expect_arc_across_fan(group: Element) {
 fn angle(from: Point, to: Point) -> F64 { (to.x - from.x).atan2(to.y - from.y) }
 
 test "nothing in the example hides anything else" {
-  expect_clear_page(parse(ramen.utf8_lossy()), steps: each(0, 10_000_000))
+  expect_clear_page(example_dish(), steps: each(0, 10_000_000))
 }
 
 test "nothing on a page hides anything else" (seed: u32) {

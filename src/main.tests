@@ -3,9 +3,9 @@ import random
 import server/scenarios {
   CommandResult, check_all_or_nothing, read_file, read_file_bytes, run_command, write_file,
 }
+import ./helpers { example_dish, example_text, svg_of }
 import ./writer { random_text }
 
-const ramen: [u8] = embed "../examples/ramen.dish"
 const soup = "Dish: Soup\nBroth: pick 1\n Miso\n Shio\n"
 
 fn with_tool(scene: fn()) {
@@ -45,10 +45,9 @@ test "the search limit can be set" with scenarios {
 test "the command draws the dish that it's given, with just the steps that it's given"
     with scenarios {
   with_tool(() => {
-    dish = parse(ramen.utf8_lossy())
     for steps in [Size(10_000), 15_000, 20_000] {
-      expect run_command("--limit {steps}", input: ramen.utf8_lossy()).stdout
-        == diagram.draw(dish, analyze(dish, steps))
+      expect run_command("--limit {steps}", input: example_text()).stdout
+        == svg_of(example_dish(), steps)
     }
   })
 }

@@ -1,18 +1,9 @@
 // Slips in a file that mustn't silently give a dish other than the one that staff meant.
 import random
-import ./dish { Dish }
+import ./helpers { mistake_in }
 import ./model
-import ./writer { random_text }
-import ./parse { Mistake, parse }
-
-fn lines_of(dish: Dish, style: u32) -> List<Text> {
-  writer.text_of(dish, style).lines().map(line => copy line)
-}
-
-fn mistake_in(lines: [Text]) -> Mistake? {
-  _ = parse(lines.join("\n")) catch mistake { return mistake }
-  none
-}
+import ./writer { lines_of, random_text }
+import ./parse { parse }
 
 fn is_rule(line: Str) -> Bool {
   words = line.lower_ascii().words().list()
@@ -32,15 +23,16 @@ test "wherever a rule stands, and wherever it's wrapped, its tail is refused" (
     head = words[..cut].join(" ")
     gap = List.filled_by(rng.below(3), _ => random_text(edit rng, ["", "# A note", "    # A note"]))
     tail = random_text(edit rng, [" ", "  ", "    ", "\t"]) + words[cut..].join(" ")
-    mistake = mistake_in(lines[..at] + [head] + gap + [tail] + lines[at + 1..])
+    wrapped = lines[..at] + [head] + gap + [tail] + lines[at + 1..]
+    mistake = mistake_in(wrapped.join("\n"))
     (head_line, tail_line) = (at + 1, at + gap.size + 2)
     if not is_rule(head) {
-      expect mistake?.line == head_line
+      expect mistake is some((reported, _)) and reported == head_line
     } else if not is_rule(tail) {
-      expect mistake == Mistake { line: tail_line, problem: :wrapped_rule }
-    } else if mistake?.line != head_line {
+      expect mistake == (tail_line, :wrapped_rule)
+    } else if mistake?.0 != head_line {
       // A path through "Dietary needs" made two rules, and the first happens to be whole.
-      expect mistake == Mistake { line: tail_line, problem: :indented_rule }
+      expect mistake == (tail_line, :indented_rule)
     }
   }
 }
@@ -64,14 +56,14 @@ test "a group is commented out whole, or else refused, so its options never join
       else panic("a group has a heading")
     var changed = copy lines
     changed[start] = commented_out(lines[start], random_text(edit rng, ["#", "# ", "## "]))
-    expect mistake_in(changed) is some(mistake)
-      and mistake.line == start + 1
-      and mistake.problem.message().contains("comment out")
+    expect mistake_in(changed.join("\n")) is some((reported, problem))
+      and reported == start + 1
+      and problem.message().contains("comment out")
 
     for at in start + 1..lines.size {
       if lines[at].is_blank() { continue }
       if depth_of(lines[at]) <= depth_of(lines[start]) { break }
-      expect mistake_in(changed)?.line == start + 1
+      expect mistake_in(changed.join("\n")) is some((reported, _)) and reported == start + 1
       changed[at] = commented_out(lines[at], "# ")
     }
 
@@ -79,7 +71,7 @@ test "a group is commented out whole, or else refused, so its options never join
       .filled_by(dish.options.size, option => writer.path_to(dish, option))
       .filter(path => not path.has(group.name))
     if others.is_empty() {
-      expect mistake_in(changed)?.problem == :no_groups
+      expect mistake_in(changed.join("\n")) is some((_, :no_groups))
     } else {
       rest = parse(changed.join("\n"))
       expect List.filled_by(rest.options.size, option => writer.path_to(rest, option)) == others

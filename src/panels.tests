@@ -1,22 +1,16 @@
 // These tests read the panels back from a whole diagram, and compare them with its picture.
 import random
 import ./analysis { analyze }
-import ./diagram
+import ./helpers { example_dish, page_of }
 import ./model
 import ./writer { random_text }
-import ./paint { is_dashed, painted }
+import ./paint { is_dashed }
 import ./parse { parse }
 import ./picture { Look, has_filled_arc, links_by_number, look_of, picture_in }
 import ./report { report }
-import ./svg { Element, Point, read_svg }
-
-const ramen: [u8] = embed "../examples/ramen.dish"
+import ./svg { Element, Point }
 
 type Row { icon: Element, words: Text }
-
-fn page_of(dish: Dish, steps: Size = 10_000_000) -> Element {
-  painted(read_svg(diagram.draw(dish, analyze(dish, steps))))
-}
 
 // A panel with no title goes on from the one before it.
 fn rows_under(page: Element, title: Str) -> List<Row> {
@@ -197,7 +191,7 @@ fn icon_for(key: [Row], meaning: Str) -> Element {
 }
 
 test "each icon in the key looks like what it stands for" {
-  page = page_of(parse(ramen.utf8_lossy()))
+  page = page_of(example_dish())
   key = rows_under(page, "Key")
   for (meaning, look) in [
     ("In no valid order", picture.mark_for(:impossible).1),

@@ -1,10 +1,6 @@
+import ./helpers { mistake_in }
 import ./model
 import ./writer
-
-fn mistake_in(text: Str) -> (Int, Problem)? {
-  _ = parse(text) catch mistake { return (mistake.line, mistake.problem) }
-  none
-}
 
 test "an outline becomes nested groups and options" {
   dish = parse("""

@@ -2,10 +2,10 @@
 import random
 import unicode
 import ./analysis { analyze }
-import ./diagram
 import ./dish { Dish, Group, Option }
+import ./helpers { svg_of }
 import ./model
-import ./writer
+import ./writer { lines_of }
 import ./parse { parse }
 import ./verdict { Verdict }
 
@@ -70,10 +70,6 @@ fn seen(take text: Text) -> Text {
 
 fn any_dish(seed: u32) -> Dish {
   if seed % 2 == 0 { model.namesake_dish(seed) } else { model.jargon_dish(seed) }
-}
-
-fn lines_of(dish: Dish, style: u32) -> List<Text> {
-  writer.text_of(dish, style).lines().map(line => copy line)
 }
 
 // Returns a file that often has a mistake.
@@ -192,7 +188,7 @@ test "a zero-width space doesn't make a name differ" {
 
 test "a name can't reverse its line in the panels" {
   dish = parse("{ramen}Corn needs Miso\n".replace("Corn", "Co\u{202e}rn"))
-  expect diagram.draw(dish, analyze(dish, 1_000_000)).contains(">Corn needs Miso<")
+  expect svg_of(dish, 1_000_000).contains(">Corn needs Miso<")
 }
 
 test "adding dropped characters anywhere in its lines never changes a file" (

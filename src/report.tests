@@ -1,9 +1,8 @@
 import ./analysis { analyze }
 import ./explain { Explanation }
+import ./helpers { example_text }
 import ./model
 import ./parse { parse }
-
-const ramen: [u8] = embed "../examples/ramen.dish"
 
 fn report_on(text: Str, steps: Size = 10_000_000) -> List<Text> {
   dish = parse(text)
@@ -12,7 +11,7 @@ fn report_on(text: Str, steps: Size = 10_000_000) -> List<Text> {
 }
 
 test "each finding is explained by its rules and limits" {
-  expect report_on(ramen.utf8_lossy()) == [
+  expect report_on(example_text()) == [
     "Truffle oil can never be ordered",
     "Because Tonkotsu excludes Tofu (rule 2), Truffle oil needs Tonkotsu (rule 8) and Truffle oil needs Tofu (rule 9).",
     "Scallions is in every order",

@@ -27,6 +27,10 @@ pub fn text_of(dish: Dish, seed: u32) -> Text {
   lines.join(random_text(edit rng, ["\n", "\r\n", " \n"]))
 }
 
+pub fn lines_of(dish: Dish, style: u32) -> List<Text> {
+  text_of(dish, style).lines().map(line => copy line)
+}
+
 // Returns a place for a new line, from `first` on, that's before, between or after top-level
 // groups.
 pub fn top_level_place(edit rng: random.Rng, lines: [Text], first: Int) -> Int {
