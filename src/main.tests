@@ -1,18 +1,16 @@
 // These tests run the real main on a simulated machine.
-import random
-import server/scenarios {
-  CommandResult, check_all_or_nothing, read_file, read_file_bytes, run_command, write_file,
+import server/scenarios { CommandResult, read_file, run_command, write_file }
+import ./dishes {
+  bowl, clashing_set, fries, miso_ramen, plain_wings, soup, spoiled_bowl, two_heats, vegan_bowl,
+  wings,
 }
 import ./helpers { example_dish, example_text, svg_of }
-import ./writer { random_text }
 
-const soup = "Dish: Soup\nBroth: pick 1\n Miso\n Shio\n"
-
-fn with_tool(scene: fn()) {
+pub fn with_tool(scene: fn()) {
   scenarios.run(main, autostart: false, files: [("soup.dish", soup)], scene)
 }
 
-fn refusal(exit_code: u8, message: Str) -> CommandResult {
+pub fn refusal(exit_code: u8, message: Str) -> CommandResult {
   CommandResult { exit_code, stderr: "menu-diagram: {message}\n" }
 }
 
@@ -75,15 +73,6 @@ test "each failure has its message and exit code, and saves nothing" with scenar
     expect read_file("out.svg") is none and read_file("soup.dish") == soup
   })
 }
-
-const bowl = "Dish: Bowl\nProtein: pick 1 to 2\n  Chicken\n  Shrimp\n  Tofu\n"
-  + "Extras: pick any\n  Dip\n  Egg\nDiet: pick any\n  Vegan\n"
-
-const wings = "Dish: Wings\nSauces: pick any\n  Plain\n  Sweet and sour\n  Salt, lime or chili\n"
-  + "Sides: pick any\n  Fries\n"
-
-const fries = "Dish: Fries\nSize: pick 1\n  Kids\n  Large\n"
-  + "Seasoning: pick any\n  Salt\n  Pepper\n  Salt and pepper\n  Chili\n"
 
 test "a list that's unclear is refused, with its line" with scenarios {
   (input, line, words) = each(
@@ -149,121 +138,6 @@ test "a pasted dish is drawn as it looks, with its emoji as the outline has them
     expect svg.contains(">Hot 🌶\u{fe0f}<") and svg.contains(">Hot 🌶\u{fe0f} excludes Shoyu<")
   })
 }
-
-test "however the dish is given, its file is never replaced by the diagram" with scenarios {
-  file = each("", "-", "soup.dish", "./soup.dish")
-  out = each("-o soup.dish", "--out ./soup.dish")
-  with_tool(() => {
-    expect run_command("{file} {out}", input: soup)
-      == refusal(2, "--out would overwrite a dish's file")
-    expect read_file("soup.dish") == soup
-  })
-}
-
-const vegan_bowl = "Dish: Bowl\nProtein: pick 1\n  Chicken\n  Shrimp\nDiet: pick any\n  Vegan\n"
-
-test "another dish's file isn't replaced either" with scenarios {
-  with_tool(() => {
-    write_file("a.dish", vegan_bowl)
-    write_file("b.dish", "\u{feff}# Winter menu\r\n\r\ndish: Soup\r\nBroth: pick 1\r\n  Miso\r\n")
-    result = run_command("--check -o b.dish a.dish")
-    expect result.exit_code == 2 and result.stdout == "" and result.stderr.contains("overwrite")
-    expect run_command("--check b.dish")
-      == CommandResult { stdout: "Soup: Miso is in every order\n" }
-  })
-}
-
-// Returns blank lines and comments, and then a line that gives a dish's name, or doesn't.
-fn opening_lines(edit rng: random.Rng, is_dish: Bool) -> List<u8> {
-  long_comment = "# " + "麺".repeat(rng.below(5000))
-  ignored = ["", " \t", "\u{200d}", "#", " # Dish: Old", "# Cr?me", "# \u{c}", long_comment]
-  titles = ["Dish: Soup", "dish:Cr?me", " DISH : a: b", "Di\u{ad}sh\u{fe0f}: 麺", "Dish: a\u{0}"]
-  others = ["<svg>", "Dish:", "Dish: \u{200d}", "Dish", "Dishes: Soup", "#1 Dish: Soup", "?\u{0}"]
-
-  line_end = random_text(edit rng, ["\n", "\r\n", "\r"])
-  var text = random_text(edit rng, ["", "\u{feff}"])
-  for _ in 0..rng.below(5) { text += random_text(edit rng, ignored) + line_end }
-  text += random_text(edit rng, if is_dish { titles } else { others }) + line_end
-
-  // Each "?" stands for a byte that isn't UTF-8.
-  text.bytes.map(byte => if byte == '?' { 0xe8 } else { byte })
-}
-
-test "a file is spared just when it begins with a dish's name, whatever follows" (
-  seed: u32,
-  is_dish: Bool,
-  rest: List<u8>?,
-) with scenarios {
-  var rng = random.new(seed)
-  before = concat([opening_lines(edit rng, is_dish), rest else copy soup.bytes])
-  arguments = random_text(edit rng, ["", "soup.dish", "--check", "--check soup.dish"])
-  with_tool(() => {
-    write_file("out", before)
-    result = run_command("{arguments} -o out", input: soup)
-    if is_dish {
-      expect read_file_bytes("out") == before
-      expect result.exit_code == 2 and result.stdout == "" and result.stderr.contains("overwrite")
-    } else {
-      expect result.exit_code == 0 and read_file("out") == run_command("soup.dish").stdout
-    }
-  })
-}
-
-test "any other file is replaced, even one that's as long as the dish" with scenarios {
-  file = each("", "soup.dish")
-  before = each("", "x".repeat(soup.size), "<svg>\n{soup}</svg>\n", "# Notes\n", "Dish:")
-  with_tool(() => {
-    write_file("out.svg", before)
-    expect run_command("{file} -o out.svg", input: soup) == CommandResult {}
-    expect read_file("out.svg") == run_command("soup.dish").stdout
-  })
-}
-
-test "an --out that can't be written is blamed, however the dish is given" with scenarios {
-  file = each("", "soup.dish")
-  out = each("no/out.svg", "soup.dish/out.svg", "locked/out.svg", ".", "x".repeat(300))
-  with_tool(() => {
-    write_file("locked/out.svg", "old")
-    scenarios.main_host().edit_disk(disk => disk.denied = ["locked", "locked/out.svg"])
-    result = run_command("{file} -o {out}", input: soup)
-    expect result.exit_code == 3 and result.stderr.contains("couldn't write the diagram")
-  })
-}
-
-test "a file that can't be read isn't replaced, since it may be a dish" with scenarios {
-  with_tool(() => {
-    write_file("b.dish", vegan_bowl)
-    scenarios.main_host().edit_disk(disk => disk.denied = ["b.dish"])
-    expect run_command("soup.dish -o b.dish").exit_code == 3
-    scenarios.main_host().edit_disk(disk => disk.denied = [])
-    expect read_file("b.dish") == vegan_bowl
-  })
-}
-
-test "whatever fails, a saved diagram is the old one or the new one" with scenarios {
-  with_tool(() => {
-    write_file("soup.svg", "old")
-    check_all_or_nothing("soup.dish -o soup.svg")
-  })
-}
-
-const spoiled_bowl =
-  bowl + "Dip needs Chicken or Shrimp\nVegan excludes Chicken, Shrimp and Egg\nDip needs Vegan\n"
-
-const plain_wings =
-  "Dish: Wings\nSauces: pick any\n  Plain\n  Barbecue\n  Buffalo\n" + "Plain excludes any Sauces\n"
-
-const miso_ramen = "Dish: Miso Ramen\nBroth: pick 1\n  Shoyu\n  Miso\n"
-  + "    Heat: pick 1 to 2\n      Mild\n      Hot\nToppings: pick any\n  Nori\n  Corn\n"
-  + "Shoyu needs Nori\nMiso needs Nori and Hot\n"
-
-const two_heats = "Dish: Ramen\nNoodle: pick 1\n  Thin\nBroth: pick 1\n"
-  + "  Shoyu\n    Heat: pick up to 1\n      Mild\n      Hot\n"
-  + "  Miso\n    Heat: pick 1\n      Mild\n      Hot\nToppings: pick any\n  Kimchi\n  Butter\n"
-  + "Miso excludes Miso > Hot\nKimchi needs Miso > Hot\nButter needs Shoyu and Miso\n"
-
-const clashing_set =
-  "Dish: Set\nSides: pick 2\n  Rice\n  Soup\nDrink: pick any\n  Tea\n" + "Rice excludes Soup\n"
 
 test "--check prints its lines, and with -o saves the same diagram as ever" with scenarios {
   (input, exit_code, stdout) = each(
