@@ -99,6 +99,59 @@ test "a rule that's wrapped onto an indented line is refused" with scenarios {
   })
 }
 
+test "of several mistakes, a hidden heading or a wrapped rule is the one reported" with scenarios {
+  (input, words) = each(
+    (
+      "Dish: Ramen\nBroth: pick 1\n  Miso\n    Heat: pick 2\n      Mild\n"
+        + "# of eggs: pick 1\n  Miso needs Mild\n      Hot\n",
+      "comment out",
+    ),
+    (
+      "Dish: Ramen\nMiso needs Tea\nBroth: pick 2\n  Miso\nMiso excludes Shoyu\n  Shoyu\n",
+      "one line",
+    ),
+  )
+
+  with_tool(() => {
+    result = run_command("--check", input: input)
+    expect result.exit_code == 1 and result.stdout == ""
+    expect result.stderr.contains("line 6: ") and result.stderr.contains(words)
+  })
+}
+
+test "a rule may name a group that looks like a heading" with scenarios {
+  input = "Dish: Box\nSides: Pick 2: pick up to 2\n  Fries\n  Slaw\nExtras: pick any\n  Dip\n"
+    + "Dip needs any Sides: Pick 2\nDip excludes Fries and Slaw\n"
+
+  with_tool(() => {
+    expect run_command("--check", input: input)
+      == CommandResult { exit_code: 4, stdout: "Box: Dip can never be ordered\n" }
+  })
+}
+
+test "a path may pass through a group that has a rule's word" with scenarios {
+  input = "Dish: Bowl\nDietary needs: pick 1\n  None\n  Vegan\nSauce: pick 1\n  None\n  Soy\n"
+    + "Dietary needs > None needs Soy\nVegan excludes Sauce > None\n"
+  stdout = "Bowl: Sauce > None can never be ordered\nBowl: Soy is in every order\n"
+
+  with_tool(() => {
+    expect run_command("--check", input: input) == CommandResult { exit_code: 4, stdout }
+  })
+}
+
+test "\"#16 inch\" is an option, and a shared name means the top-level group" with scenarios {
+  input =
+    "Dish: Pizza\nSize: pick 1\n  12 inch\n  #16 inch\n  # 18 inch\nToppings: pick any\n  Egg\n"
+      + "Side: pick 1\n  Fries\n    Toppings: pick 1\n      Cheese\n"
+      + "12 inch excludes any Toppings\n#16 inch excludes Egg\n"
+  stdout = "Pizza: Egg can never be ordered\nPizza: Fries is in every order\n"
+    + "Pizza: Cheese is in every order\n"
+
+  with_tool(() => {
+    expect run_command("--check", input: input) == CommandResult { exit_code: 4, stdout }
+  })
+}
+
 test "a list that's unclear is refused, with its line" with scenarios {
   (input, line, words) = each(
     ("{bowl}Dip needs Chicken or Shrimp and Egg\n", 11, "all or one"),
@@ -130,5 +183,18 @@ test "a list isn't listed as the one option that its usual wording names" with s
     expect read_file("a.svg") is some(svg)
       and svg.contains(">Kids excludes Salt, Pepper<")
       and svg.contains(">Large needs Salt, and Pepper<")
+  })
+}
+
+test "a lone \"any\" counts as a list, so it's listed as written if need be" with scenarios {
+  dish = "Dish: Fries\nSize: pick 1\n  Kids\n  Large\n    Dip: pick 1\n      Mayo\n"
+    + "Seasoning: pick any\n  Chili\n  Any dip\nChili needs any Large > Dip\nKids needs Chili\n"
+  stdout = "Fries: Kids can never be ordered\nFries: Large is in every order\n"
+    + "Fries: Mayo is in every order\n"
+
+  with_tool(() => {
+    write_file("a.dish", dish)
+    expect run_command("--check a.dish -o a.svg") == CommandResult { exit_code: 4, stdout }
+    expect read_file("a.svg") is some(svg) and svg.contains(">Chili needs any Large &gt; Dip<")
   })
 }

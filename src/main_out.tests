@@ -74,6 +74,14 @@ test "a file is spared just when it begins with a dish's name, whatever follows"
   })
 }
 
+test "a file that's saved as UTF-16 isn't a dish, so it's replaced" with scenarios {
+  with_tool(() => {
+    write_file("out.svg", [u8(0xff), 0xfe] + soup.bytes.flat_map(byte => [byte, 0]))
+    expect run_command("soup.dish -o out.svg") == CommandResult {}
+    expect read_file("out.svg") == run_command("soup.dish").stdout
+  })
+}
+
 test "a file that can't be read isn't replaced, since it may be a dish" with scenarios {
   with_tool(() => {
     write_file("b.dish", vegan_bowl)
