@@ -1,4 +1,4 @@
-// These tests read the diagram back from its SVG.
+// These tests read the diagram as staff do, through picture.tests.
 import codec
 import sha256
 import ./analysis { Finding, analyze }
@@ -10,101 +10,53 @@ import ./orders { Cause }
 import ./paint { Hue, is_dashed, lightness_of, painted }
 import ./parse { parse }
 import ./picture {
-  branch_hues, dish_in, has_filled_arc, link_hues, links_by_number, look_of, mark_for, picture_in,
-  verdicts_in,
+  branch_hues, dish_in, has_filled_arc, link_hues, links_by_number, look_of, mark_for, name_of,
+  picture_in, verdicts_in,
 }
 import ./svg { Element, read_svg }
 import ./verdict { Verdict }
 
-// Each option, group and link has a line of the file to itself.
-fn elements(svg: Str, class: Str) -> List<Str> {
-  svg.lines().filter(line => line.starts_with("<g class=") and line[10..].starts_with(class))
-}
+// The color of each of the example's rules, once the search has settled it.
+const example_hues: List<Hue> = [
+  :plain,
+  :red,
+  :amber,
+  :plain,
+  :amber,
+  :amber,
+  :amber,
+  :red,
+  :red,
+  :plain,
+]
 
-// Returns the numbers of the links that have this highlight.
-fn highlighted(svg: Str, blame: Str) -> List<Int> {
-  elements(svg, "rule ")
-    .filter(link => link.contains(blame))
-    .map(link => {
-      link.trim_suffix("</text></g>").cut_last('>').1?.to_int() else panic("a link has a number")
-    })
-    .sorted()
-}
-
-test "the example's mistakes are marked, and their rules are highlighted" {
-  svg = svg_of(example_dish())
-  for (class, name) in [
-    ("impossible", "Truffle oil"),
-    ("unavoidable", "Scallions"),
-    ("implied", "Chili oil"),
-  ] {
-    expect elements(svg, "option {class}") is [only] and only.contains(">{name}<")
+test "the example's mistakes are marked, their rules are colored, and its exclusions are dashed" {
+  picture = picture_in(page_of(example_dish()))
+  var marked = List<(Text, Verdict)>()
+  options = picture.all("option")
+  for at, verdict in verdicts_in(picture) {
+    if verdict != :free { marked.push((name_of(options[at]), verdict)) }
   }
 
-  expect highlighted(svg, "forbids") == [2, 8, 9]
-  expect highlighted(svg, "forces") == [3, 5, 6, 7]
-  expect highlighted(svg, "innocent") == [1, 4, 10]
-}
-
-test "the example's diagram has the same bytes as before rules could have lists" {
-  expect codec.hex(sha256.sha256(svg_of(example_dish())))
-    == "794c13de2da9e0f3a60432d959e82e59c4df3320bfe00b5066bf3641028ec230"
-}
-
-test "the panels give the findings, every rule and the key" {
-  svg = svg_of(example_dish())
-  for words in ["Truffle oil can never be ordered", "Butter needs Corn", "In every valid order"] {
-    expect svg.contains(">{words}<")
-  }
+  expect marked
+    == [("Chili oil", :implied), ("Scallions", :unavoidable), ("Truffle oil", :impossible)]
+  expect link_hues(picture) == example_hues
+  expect links_by_number(picture).map(link => is_dashed(link.one("wire")))
+    == [false, true, false, false, false, false, false, false, false, true]
 }
 
 test "with no steps, everything is undecided, and nothing is crossed out or highlighted" {
-  svg = svg_of(example_dish(), steps: 0)
-  expect elements(svg, "option ").size == 17
-  expect elements(svg, "option ")
-    .all(line => line.contains(">undecided<") and not line.contains("cross"))
-  expect highlighted(svg, "innocent").size == 10
+  picture = picture_in(page_of(example_dish(), steps: 0))
+  expect verdicts_in(picture) == List.filled(17, Verdict.undecided)
+  expect picture.all("cross").is_empty()
+  expect link_hues(picture) == List.filled(10, Hue.plain)
 }
 
 test "a low limit never gets an innocent rule highlighted" {
-  svg = svg_of(example_dish(), steps: each(10_000, 14_000, 20_000, 40_000))
-  expect highlighted(svg, "forbids").all(rule => [2, 8, 9].has(rule))
-  expect highlighted(svg, "forces").all(rule => [3, 5, 6, 7].has(rule))
-}
-
-test "the picture agrees with trying every order" (seed: u32) {
-  dish = model.random_dish(seed)
-  svg = svg_of(dish)
-  verdicts = model.true_verdicts(dish)
-  options = elements(svg, "option ")
-  expect options.size == dish.options.size
-    and elements(svg, "rule ").size + elements(svg, "fork").size == dish.rules.size
-  for at, verdict in verdicts {
-    expect options[at].contains(">o{at}<")
-    expect options[at].contains("cross") == (verdict == :impossible)
-    expect options[at].contains(">unavoidable<") == (verdict == :unavoidable)
-    expect options[at].contains(">forced here<") == (verdict == :implied)
+  picture = picture_in(page_of(example_dish(), steps: each(10_000, 14_000, 20_000, 40_000)))
+  for at, hue in link_hues(picture) {
+    if hue is :red | :amber { expect hue == example_hues[at] }
   }
-
-  for at, extremes in model.true_extremes(dish) {
-    expected = match extremes {
-      (:exactly(fewest), :exactly(most)) => if fewest == most {
-        "{most}"
-      } else {
-        "{fewest}–{most}"
-      }
-      else => "never offered"
-    }
-
-    shown = elements(svg, "group")[at].trim_suffix("</text></g></g>").cut_last('>').1 else ""
-    expect shown.trim_prefix("really ").trim_prefix("exactly ") == expected
-  }
-
-  // The red rules alone are enough to cross out the same options.
-  red = rules_in(clause_hues(dish), [:red]).map(at => Cause.clause(at))
-  all_groups = List.filled_by(dish.groups.size, at => Cause.group(at))
-  expect model.true_verdicts(model.relaxed(dish, red + all_groups)).map(v => v == :impossible)
-    == verdicts.map(v => v == :impossible)
 }
 
 // A link shows which options its rule reaches, but not how they were written.
@@ -127,32 +79,36 @@ test "the example's picture shows the example" {
   expect dish_in(picture_in(page)) == dish and page.one("title").text == "House Ramen"
 }
 
-test "the example's rules are painted red and amber, and its exclusions are dashed" {
-  picture = picture_in(page_of(example_dish()))
-  expect link_hues(picture)
-    == [:plain, :red, :amber, :plain, :amber, :amber, :amber, :red, :red, :plain]
-  expect links_by_number(picture).map(link => is_dashed(link.one("wire")))
-    == [false, true, false, false, false, false, false, false, false, true]
+// Returns what an arc's tag says of the picks, without "really" or "exactly".
+fn picks_on(tag: Element) -> Text { tag.words().trim_prefix("really ").trim_prefix("exactly ") }
+
+fn range_text(fewest: Int, most: Int) -> Text {
+  if fewest == most { "{most}" } else { "{fewest}–{most}" }
 }
 
-test "each option looks as its verdict says, and each arc as its picks do" (seed: u32) {
+test "each option's mark and each group's arc agree with trying every order" (seed: u32) {
   dish = model.random_dish(seed)
   picture = picture_in(page_of(dish))
-  expect verdicts_in(picture) == model.true_verdicts(dish)
+  verdicts = model.true_verdicts(dish)
+  expect picture.all("option").map(name_of) == dish.options.map(option => option.name)
+  expect links_by_number(picture).size == dish.rules.size
+  expect verdicts_in(picture) == verdicts
+  expect picture.all("cross").size == verdicts.count(verdict => verdict == :impossible)
 
   groups = picture.all("group")
   for at, extremes in model.true_extremes(dish) {
+    tag = groups[at].one("picks")
     (:exactly(fewest), :exactly(most)) = extremes else {
-      expect look_of(groups[at].one("picks")).outline == :red
+      expect tag.words() == "never offered" and look_of(tag).outline == :red
       continue
     }
 
     group = dish.groups[at]
     is_narrower = fewest > group.least or (most < group.options.size and group.most != Size(most))
     expect has_filled_arc(groups[at]) == (most > 1)
-    expect groups[at].one("picks").words().starts_with("really ") == is_narrower
-    expect look_of(groups[at].one("picks")).outline
-      == if is_narrower { Hue.amber } else { Hue.plain }
+    expect picks_on(tag) == range_text(fewest, most)
+    expect tag.words().starts_with("really ") == is_narrower
+    expect look_of(tag).outline == if is_narrower { Hue.amber } else { Hue.plain }
   }
 }
 
@@ -168,10 +124,7 @@ test "at any limit, a mark or a number is true or is shown as undecided" (seed: 
     (settled, unsettled): (Text, List<Text>) = match extremes {
       (:exactly(fewest), :exactly(most)) => {
         expect has_filled_arc(groups[at]) or most <= 1
-        (
-          if fewest == most { "{most}" } else { "{fewest}–{most}" },
-          ["undecided", "{fewest}–?", "?–{most}"],
-        )
+        (range_text(fewest, most), ["undecided", "{fewest}–?", "?–{most}"])
       }
       else => ("never offered", ["undecided"])
     }
@@ -179,7 +132,7 @@ test "at any limit, a mark or a number is true or is shown as undecided" (seed: 
     if look_of(tag) == mark_for(:undecided).1 {
       expect unsettled.has(tag.words())
     } else {
-      expect tag.words().trim_prefix("really ").trim_prefix("exactly ") == settled
+      expect picks_on(tag) == settled
     }
   }
 }
@@ -233,6 +186,14 @@ fn causes_mark(rules: [Size], verdict: Verdict, dish: Dish, option: Size) -> Boo
 
 fn rules_in(hues: [Hue], wanted: [Hue]) -> List<Size> {
   List.filled_by(hues.size, at => Size(at)).filter(at => wanted.has(hues[at]))
+}
+
+test "the red rules alone are enough to cross out the same options" (seed: u32) {
+  dish = model.random_dish(seed)
+  red = rules_in(clause_hues(dish), [:red]).map(at => Cause.clause(at))
+  all_groups = List.filled_by(dish.groups.size, at => Cause.group(at))
+  expect model.true_verdicts(model.relaxed(dish, red + all_groups)).map(v => v == :impossible)
+    == model.true_verdicts(dish).map(v => v == :impossible)
 }
 
 test "red rules cause the crosses, amber ones help to force, and no others do" (seed: u32) {
@@ -384,7 +345,15 @@ test "an exclusion has a circle at its left option just when it has several bran
   expect page.words().contains("circle") == ends.has(:circle)
 }
 
-test "a dish with lists but no branching exclusion has the same bytes as before the circle" {
+// The last two tests guard what the others don't read, such as sizes, spacing and shades, against a
+// change that nobody meant. If one is meant, look at the new picture, and then update its hash.
+
+test "a dish whose rules each name one option is drawn byte for byte as recorded" {
+  expect codec.hex(sha256.sha256(svg_of(example_dish())))
+    == "794c13de2da9e0f3a60432d959e82e59c4df3320bfe00b5066bf3641028ec230"
+}
+
+test "a dish with lists, but no exclusion that needs a circle, is drawn byte for byte as recorded" {
   rules = "Egg needs Chicken or Shrimp\nHalal needs Chicken and Egg\nVegan excludes Egg, Egg\n"
     + "Chicken excludes any Protein\n"
   expect codec.hex(sha256.sha256(svg_of(parse(diets + rules))))

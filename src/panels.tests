@@ -71,6 +71,16 @@ fn expect_rules_listed(dish: Dish, page: Element) {
   }
 }
 
+test "the example's panels give its findings, its rules and the key" {
+  (title, words) = each(
+    ("Findings", "Truffle oil can never be ordered"),
+    ("Rules", "Butter needs Corn"),
+    ("Key", "In every valid order"),
+  )
+
+  expect rows_under(page_of(example_dish()), title).any(row => row.words == words)
+}
+
 test "each rule is listed in words, with its link's number and highlight" (seed: u32) {
   dish = model.namesake_dish(seed)
   expect_rules_listed(dish, page_of(dish))
