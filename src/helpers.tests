@@ -2,8 +2,9 @@
 import ./analysis { analyze }
 import ./diagram
 import ./dish { Dish }
+import ./mistake { Problem }
 import ./paint { painted }
-import ./parse { Problem, parse }
+import ./parse { parse }
 import ./svg { Element, read_svg }
 
 const example_file: [u8] = embed "../examples/ramen.dish"
