@@ -21,6 +21,9 @@ pub fn key_of(name: Str) -> Text {
   unicode.name_key(unicode.words(invisible.without_kept(name)).join(" "))
 }
 
+// Leaves one space between words, and none around them.
+pub fn tidy(text: Str) -> Text { unicode.words(text).join(" ") }
+
 fn Directory.add(edit self, take path: List<Text>) {
   claim @paths.size == old @paths.size + 1
 

@@ -1,14 +1,11 @@
 // Reads a dish from an indented outline. README.md describes the format.
 import unicode
-import ./dish {
-  Demand, Dish, Group, Item, Option, Rule, RuleKind, has_enough_options, is_consistent, is_tree,
-  links_others,
-}
+import ./dish { Dish, Group, Option, has_enough_options, is_consistent, is_tree }
 import ./invisible
-import ./lists { Split, Splitter, after_any, is_list }
+import ./lists { Splitter }
 import ./mistake { Mistake, Problem }
-import ./names { Names, key_of }
-import ./wording { usual_wording }
+import ./names { key_of, tidy }
+import ./rules { has_rule_word, read_rule }
 
 // A line that's neither blank nor a comment.
 type Line {
@@ -78,11 +75,11 @@ pub fn parse(text: Str) -> Dish {
   var dish = take outline.dish
   splitter = Splitter.new(dish)
   for line in rule_lines {
-    var rule = parse_rule(line.content, dish, splitter) catch problem {
+    if is_indented(line.content) { fail Mistake { line: line.number, problem: :indented_rule } }
+    rule = read_rule(line.content, dish, splitter) catch problem {
       fail Mistake { line: line.number, problem }
     }
 
-    rule.as_written = wording_to_keep(rule, line.content, dish, splitter)
     dish.add_rule(rule)
   }
 
@@ -158,9 +155,6 @@ fn dish_name(title: Str) -> Text? {
   name = tidy(try rest)
   if key_of(label) == "dish" and not key_of(name).is_empty() { name } else { none }
 }
-
-// Leaves one space between words, and none around them.
-fn tidy(text: Str) -> Text { unicode.words(text).join(" ") }
 
 fn Outline.add(edit self, line: Line) {
   proved require @is_sound()
@@ -272,10 +266,6 @@ fn parse_range(low: Str, high: Str) -> (Size, Size?)? {
 
 fn parse_count(digits: Str) -> Size? { Size.of(try digits.parse_digits(10)) }
 
-fn rule_kind(word: Str) -> RuleKind? {
-  RuleKind.from_name(invisible.without_kept(word).lower_ascii())
-}
-
 // Returns the outline's lines, and the rules'.
 fn sort_lines(lines: [Line]) -> (List<Line>, List<Line>) {
   awkward_names = lines.filter_map(line => heading_like_name(line.content))
@@ -323,127 +313,8 @@ fn is_heading_like_rule(content: Str, below: Str, awkward_names: [(Text, Text)])
 
 fn is_indented(content: Str) -> Bool { not split_indent(content).0.is_empty() }
 
-fn has_rule_word(text: Str) -> Bool { unicode.words(text).any(word => rule_kind(word) is not none) }
-
 fn is_rule(content: Str) -> Bool {
   // A path may pass through a group such as "Step 1: Pick a size", and then ">" follows the "pick".
   is_heading = split_heading(content).1 is some(limits) and not limits.has('>')
   not is_heading and has_rule_word(content)
-}
-
-fn parse_rule(content: Str, dish: Dish, splitter: Splitter) -> Rule {
-  claim if succeeds {
-    links_others(result, splitter.names.option_count(), dish.groups)
-  }
-
-  if is_indented(content) { fail Problem.indented_rule }
-
-  words = unicode.words(content)
-  (at, kind) = find_rule_word(words, splitter)
-  left = words[..at].join(" ")
-  subject = find_option(left, splitter.names) else fail Problem.unknown_option(left)
-  (items, split) = parse_items(words[at + 1..].join(" "), splitter)
-  demand = demand_of(kind, items, split) else fail Problem.all_or_one
-  if items.any(item => is_only(item, subject, dish)) { fail Problem.rule_on_itself }
-  Rule { subject, demand, items }
-}
-
-// Returns the rule's line, with single spaces, if it's a list whose usual wording would be refused
-// or read as another rule. For example, "Salt and Pepper" may be an option of its own.
-fn wording_to_keep(rule: Rule, content: Str, dish: Dish, splitter: Splitter) -> Text? {
-  if rule.items is [:option(_)] { return none }
-  (written, usual) = (tidy(content), usual_wording(rule, splitter.names))
-  if usual == written { return none }
-
-  read_back = parse_rule(usual, dish, splitter) catch _ { return written }
-  if read_back == rule or dish.is_same_rule(rule, read_back) { none } else { written }
-}
-
-fn parse_items(text: Str, splitter: Splitter) -> (List<Item>, Split) {
-  claim if succeeds {
-    result.0.size > 0 and every item in result.0 {
-      if item is :option(option) { option < splitter.names.option_count() }
-    }
-  }
-
-  if find_option(text, splitter.names) is some(option) {
-    return ([:option(option)], Split { items: [text] })
-  }
-
-  match splitter.split(text) {
-    :one_way(split) => (split.items.map(item => find_item(item, splitter.names)), split)
-    :several_ways => fail Problem.ambiguous_list
-    :stopped_at("") => fail Problem.no_name
-    :stopped_at(piece) if after_any(piece) is not none => fail Problem.unknown_group(piece)
-    :stopped_at(piece) => fail Problem.unknown_option(piece)
-  }
-}
-
-// Returns none if the list doesn't say whether it needs all or one.
-fn demand_of(kind: RuleKind, items: [Item], split: Split) -> Demand? {
-  if kind == :excludes { return :none_of }
-  has_group = items.any(item => item is :any_of(_))
-  match (split.has_and, split.has_or) {
-    (true, false) if not has_group => :all_of
-    (false, true) => :one_of
-    (false, false) if items.size == 1 => if has_group { :one_of } else { :all_of }
-    else => none
-  }
-}
-
-fn is_only(item: Item, option: Size, dish: Dish) -> Bool {
-  match item {
-    :option(other) => other == option
-    :any_of(group) => dish.groups[group].options.all(other => other == option)
-  }
-}
-
-// A path may pass through a group such as "Dietary needs". So if several words could be the rule's,
-// it's the only one that has an option on each side, or else an option before it and a list after.
-fn find_rule_word(words: [Str], splitter: Splitter) -> (Size, RuleKind) {
-  var candidates = List<(Size, RuleKind)>()
-  for at, word in words {
-    if rule_kind(word) is some(kind) { candidates.push((at, kind)) }
-  }
-
-  if candidates is [only] { return only }
-
-  longest = splitter.longest_item(words)
-  candidates.retain(((at, _)) => at <= longest and is_option(words[..at], splitter.names))
-  plain = candidates.filter(((at, _)) => is_option(words[at + 1..], splitter.names))
-  if plain.size > 1 { fail Problem.bad_rule }
-  if plain is [only] { return only }
-
-  candidates.retain(((at, _)) => is_list(words[at + 1..].join(" ")))
-  readable =
-    candidates.filter(((at, _)) => splitter.split(words[at + 1..].join(" ")) is not :stopped_at(_))
-  if readable.size > 1 { fail Problem.ambiguous_list }
-
-  // A list that can't be read has a message of its own.
-  readable.first() else candidates.first() else fail Problem.bad_rule
-}
-
-fn is_option(words: [Str], names: Names) -> Bool { not names.matches(words.join(" ")).is_empty() }
-
-fn find_option(name: Str, names: Names) -> Size? {
-  claim if succeeds and result is some(option) { option < names.option_count() }
-
-  if key_of(name).is_empty() { fail Problem.bad_rule }
-  match names.matches(name) {
-    [] => none
-    [option] => option
-    [first, ..] => fail Problem.ambiguous_option(name, names.option(first))
-  }
-}
-
-fn find_item(item: Str, names: Names) -> Item {
-  claim if succeeds and result is :option(option) { option < names.option_count() }
-
-  if find_option(item, names) is some(option) { return :option(option) }
-  name = after_any(item) else panic("a split has only known items")
-  match names.group_matches(name) {
-    [] => panic("a split has only known groups")
-    [group] => :any_of(group)
-    [first, ..] => fail Problem.ambiguous_group(name, names.group(first))
-  }
 }

@@ -1,5 +1,7 @@
+import ./dish { Demand, Rule }
 import ./helpers { mistake_in }
 import ./model
+import ./names { Names }
 import ./writer
 
 test "an outline becomes nested groups and options" {
