@@ -1,4 +1,4 @@
-import ./dish { Demand, Rule }
+import ./dish { Demand, Group, Option, Rule }
 import ./helpers { mistake_in }
 import ./model
 import ./names { Names }
