@@ -1,8 +1,8 @@
 // Builds a dish's groups and options from their lines, nested as they're indented.
 import ./dish { Dish, Group, Option, has_enough_options, is_consistent, is_tree }
-import ./headings { parse_limits, split_heading }
-import ./lines { Line, is_deeper, is_rule, split_indent }
-import ./mistake { Mistake, Problem }
+import ./headings { parse_limits }
+import ./lines { Line, is_deeper }
+import ./mistake { Mistake }
 import ./names { key_of }
 
 type Node = dish | group(Size) | option(Size)
@@ -49,41 +49,42 @@ pub fn Outline.new(name: Str, line: Int) -> Outline {
   }
 }
 
-pub fn Outline.add(edit self, line: Line) {
+// Adds a group if there are `limits`, which are the words after "pick", or else an option.
+pub fn Outline.add(edit self, line: Line, name: Str, limits: Str?) {
   proved require @is_sound()
   claim if succeeds { @is_sound() }
 
-  // A rule only comes here if it's below a hidden heading, and its indent mustn't end a group.
-  if line.hidden_heading is not none and is_rule(line.content) { line.check_place() }
+  @close_levels_for(line)
+  edit parent = @levels[@levels.size - 1]
+  if parent.child_indent is some(usual) and usual != line.indent { fail line.mistake(:bad_indent) }
+  parent.child_indent = line.indent
 
-  (indent, rest) = split_indent(line.content)
-  while @levels.size > 1 and not is_deeper(indent, @levels[@levels.size - 1].indent) {
+  key = key_of(name)
+  if key.is_empty() { fail line.mistake(:no_name) }
+  if name.has('>') { fail line.mistake(:reserved_sign) }
+  if not parent.child_names.add(key) { fail line.mistake(:repeated_name(name)) }
+
+  node = match (parent.node, limits) {
+    (:group(group), none) => add_option(edit @dish, name, group)
+    (:group(_), some(_)) => fail line.mistake(:group_in_group)
+    (:dish, some(words)) => add_group(edit @dish, line, name, none, words)
+    (:option(owner), some(words)) => add_group(edit @dish, line, name, owner, words)
+    (_, none) => fail line.mistake(:expected_group)
+  }
+
+  @levels.push(Level { node, line: line.number, indent: line.indent })
+}
+
+// Closes the groups and options that the line isn't indented below.
+pub fn Outline.close_levels_for(edit self, line: Line) {
+  proved require @is_sound()
+  claim if succeeds { @is_sound() }
+
+  while @levels.size > 1 and not is_deeper(line.indent, @levels[@levels.size - 1].indent) {
     invariant @is_sound()
 
     @close_level()
   }
-
-  line.check_place()
-
-  edit parent = @levels[@levels.size - 1]
-  if parent.child_indent is some(usual) and usual != indent { fail Problem.bad_indent }
-  parent.child_indent = indent
-
-  (name, limits) = split_heading(rest)
-  key = key_of(name)
-  if key.is_empty() { fail Problem.no_name }
-  if name.has('>') { fail Problem.reserved_sign }
-  if not parent.child_names.add(key) { fail Problem.repeated_name(name) }
-
-  node = match (parent.node, limits) {
-    (:group(group), none) => add_option(edit @dish, name, group)
-    (:group(_), some(_)) => fail Problem.group_in_group
-    (:dish, some(words)) => add_group(edit @dish, name, none, words)
-    (:option(owner), some(words)) => add_group(edit @dish, name, owner, words)
-    (_, none) => fail Problem.expected_group
-  }
-
-  @levels.push(Level { node, line: line.number, indent })
 }
 
 // Returns the dish, which has no rules yet.
@@ -120,8 +121,8 @@ fn add_option(edit dish: Dish, name: Str, group: Size) -> Node {
   :option(option)
 }
 
-fn add_group(edit dish: Dish, name: Str, owner: Size?, limits: Str) -> Node {
-  (least, most) = parse_limits(limits) else fail Problem.bad_limits
+fn add_group(edit dish: Dish, line: Line, name: Str, owner: Size?, limits: Str) -> Node {
+  (least, most) = parse_limits(limits) else fail line.mistake(:bad_limits)
   dish.groups.push(Group { name, owner, options: [], least, most })
   :group(dish.groups.size - 1)
 }

@@ -1,5 +1,6 @@
 import ./dish { Demand, Group, Option, Rule }
 import ./helpers { mistake_in }
+import ./mistake { Problem }
 import ./model
 import ./names { Names }
 import ./writer
@@ -329,6 +330,7 @@ test "a comment that hides a heading is a mistake in the outline" {
     ("Dish: D\nG: pick 1\n a\n b\n# H: pick 1\n a needs b", 5, Problem.hidden_heading),
     ("Dish: D\nG: pick 1\n a\n  H: pick 1\n#: pick 1\n a needs b\n   b", 5, Problem.hidden_heading),
     ("Dish: D\nG: pick 1\n a\n a\n# H: pick 1\n b", 4, Problem.repeated_name("a")),
+    ("Dish: D\nG: pick 1\n a\n  H: pick 1\n# I: pick 1\n b", 4, Problem.no_options),
   )
 
   expect mistake_in(text) == (line, problem)
