@@ -1,4 +1,4 @@
-// The dishes that the tests of the whole command share.
+// Small dishes that were written by hand, for the tests of the command and of reading a file.
 
 pub const soup = "Dish: Soup\nBroth: pick 1\n Miso\n Shio\n"
 
@@ -31,3 +31,15 @@ pub const two_heats = "Dish: Ramen\nNoodle: pick 1\n  Thin\nBroth: pick 1\n"
 
 pub const clashing_set =
   "Dish: Set\nSides: pick 2\n  Rice\n  Soup\nDrink: pick any\n  Tea\n" + "Rice excludes Soup\n"
+
+pub const sizes = """
+  Dish: D
+  Size: pick 1
+    Small
+    Large
+  Side: pick any
+    Gyoza
+      Size: pick 1
+        Large
+    Crème brûlée
+  """
