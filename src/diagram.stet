@@ -4,7 +4,7 @@ import ./analysis { Analysis }
 import ./dish { Dish, is_consistent }
 import ./draw_links { draw_links }
 import ./draw_tree { draw_tree }
-import ./marks { blame_branches, blame_clauses, gravest }
+import ./marks { blame_clauses, blame_rules }
 import ./names { Names }
 import ./panels { draw_panels }
 import ./report { report }
@@ -18,11 +18,11 @@ pub fn draw(dish: Dish, analysis: Analysis) -> Text {
   proved require is_consistent(dish) and analysis.describes(dish)
 
   tree = lay_out(dish)
-  blames = blame_branches(dish, blame_clauses(dish.clauses.size, analysis))
-  routes = route_rules(dish, tree, blames)
+  rule_blames = blame_rules(dish, blame_clauses(dish.clauses.size, analysis))
+  routes = route_rules(dish, tree, rule_blames)
   names = Names.new(dish)
   entries = report(dish, names, analysis)
-  panels = draw_panels(dish, names, entries, blames.map(gravest), room: tree.width)
+  panels = draw_panels(dish, names, entries, rule_blames, room: tree.width)
 
   width = max(tree.width, panels.width) + 2 * margin
   divider_y = (routes.map(route => route.lane_y).max() else tree.height) + 2 * margin + 8
@@ -32,7 +32,7 @@ pub fn draw(dish: Dish, analysis: Analysis) -> Text {
     <title>{dish.name}</title>
     {style}<rect class="paper" width="{width}" height="{height}"/>
     <g transform="translate({(width - tree.width) / 2} {margin})">
-    {draw_tree(dish, analysis, tree)}{draw_links(dish, routes, blames)}</g>
+    {draw_tree(dish, analysis, tree)}{draw_links(dish, routes, rule_blames)}</g>
     <path class="divider" d="M{margin} {divider_y}H{width - margin}"/>
     <g transform="translate({margin} {divider_y + margin})">
     {panels.parts}</g>

@@ -1,28 +1,28 @@
 // Draws the rules, as links beneath the tree.
 import markup
 import ./dish { Dish, RuleKind }
-import ./marks { Blame }
+import ./marks { RuleBlame }
 import ./routes { Point, Route }
 import ./shapes { link_tags }
 
 const corner = 7
 
-pub fn draw_links(dish: Dish, routes: [Route], blames: [List<Blame>]) -> List<Html> {
+pub fn draw_links(dish: Dish, routes: [Route], rule_blames: [RuleBlame]) -> List<Html> {
   // A link leaves a gap in those that it crosses, which are the lower ones, so they're drawn first.
   lowest_first = List.filled_by(routes.size, at => at).sorted_by(at => -routes[at].lane_y)
   lowest_first.map(at => {
     rule = dish.rules[at]
     tags = link_tags(at + 1, dish.is_choice(rule), routes[at].tag_x, routes[at].lane_y)
-    draw_link(tags, rule.demand.kind, blames[at], routes[at])
+    draw_link(tags, rule.demand.kind, rule_blames[at], routes[at])
   })
 }
 
 // The gravest branch is painted last, with the tags, and the gap is painted under them all.
-fn draw_link(tags: Html, kind: RuleKind, blames: [Blame], route: Route) -> Html {
+fn draw_link(tags: Html, kind: RuleKind, blame: RuleBlame, route: Route) -> Html {
   Route { from, to, lane_y, .. } = route
   gravest_first = List
     .filled_by(to.size, at => at)
-    .sorted_by(at => (-Int(blames[at]), -(to[at].x - from.x).abs()))
+    .sorted_by(at => (-Int(blame.branches[at]), -(to[at].x - from.x).abs()))
   paths = wire_paths(from, gravest_first.map(at => to[at]), lane_y)
   var branches = List<Html>()
   for rank, at in reverse gravest_first {
@@ -35,7 +35,7 @@ fn draw_link(tags: Html, kind: RuleKind, blames: [Blame], route: Route) -> Html 
     ends = if rank == 0 { start + end } else { end }
     own_tags: Html = if rank == 0 { tags } else { "" }
     branches.push("""
-      <g class="rule {kind} {blames[at]}">{gap}{path("wire", paths[rank])}{path("end", ends)}{own_tags}</g>
+      <g class="rule {kind} {blame.branches[at]}">{gap}{path("wire", paths[rank])}{path("end", ends)}{own_tags}</g>
       """)
   }
 

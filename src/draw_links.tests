@@ -7,7 +7,7 @@ test "a stretch that branches share is drawn once, by the gravest of them" {
     draw_link(
       link_tags(1, false, 150, 50),
       :needs,
-      [:suspected, :innocent, :forbids, :forces],
+      RuleBlame { branches: [:suspected, :innocent, :forbids, :forces] },
       route,
     ).xml()
   )

@@ -3,7 +3,7 @@ import markup
 import ./dish { Dish }
 import ./draw_tree { draw_arc, marked_box }
 import ./lettering { Font }
-import ./marks { Blame }
+import ./marks { Blame, RuleBlame }
 import ./names { Names }
 import ./report { Entry }
 import ./shapes { label, tag }
@@ -47,13 +47,13 @@ pub fn draw_panels(
   dish: Dish,
   names: Names,
   entries: [Entry],
-  blames: [Blame],
+  rule_blames: [RuleBlame],
   room: Int,
 ) -> Panel {
   columns = max((room - findings_width - key_width - panel_gap) / (rules_width + panel_gap), 1)
   var whole = Panel { width: -panel_gap }
   for panel in [findings_panel(entries)]
-      + rule_panels(dish, names, blames, columns)
+      + rule_panels(dish, names, rule_blames, columns)
       + [key_panel(dish)] {
     whole.parts.push("<g transform='translate({whole.width + panel_gap} 0)'>{panel.parts}</g>\n")
     whole.width += panel_gap + panel.width
@@ -74,7 +74,7 @@ fn findings_panel(entries: [Entry]) -> Panel {
   panel
 }
 
-fn rule_panels(dish: Dish, names: Names, blames: [Blame], columns: Int) -> List<Panel> {
+fn rule_panels(dish: Dish, names: Names, rule_blames: [RuleBlame], columns: Int) -> List<Panel> {
   per_column = max(dish.rules.size.ceil_div(columns), min_rules_per_column)
   var panels = List<Panel>()
   for at, rule in dish.rules {
@@ -83,7 +83,7 @@ fn rule_panels(dish: Dish, names: Names, blames: [Blame], columns: Int) -> List<
     }
 
     panels[panels.size - 1].add_row(
-      rule_tag("{at + 1}", blames[at]),
+      rule_tag("{at + 1}", rule_blames[at].gravest()),
       rule_text(rule, names),
       body_font,
       6,

@@ -1,6 +1,6 @@
 // Routes each rule beneath the tree: down from one option, along a lane, and up to each other.
 import ./dish { Dish }
-import ./marks { Blame, gravest }
+import ./marks { RuleBlame }
 import ./tree { Tree, socket_pitch }
 
 const first_lane_drop = 36
@@ -20,10 +20,10 @@ pub data Route {
 }
 
 // Returns a route for each rule. The branches' highlights only affect where its number goes.
-pub fn route_rules(dish: Dish, tree: Tree, blames: [List<Blame>]) -> List<Route> {
+pub fn route_rules(dish: Dish, tree: Tree, rule_blames: [RuleBlame]) -> List<Route> {
   var routes = plug_in(dish, tree)
   choose_lanes(edit routes, tree.height + first_lane_drop)
-  place_tags(edit routes, blames)
+  place_tags(edit routes, rule_blames)
   routes
 }
 
@@ -84,11 +84,11 @@ fn are_apart(a: Route, b: Stretch) -> Bool { a.right < b.left or b.right < a.lef
 
 // Returns the lane from the subject to its nearest branch, on each side that has the number's
 // color.
-fn Route.trunk(self, blames: [Blame]) -> Stretch {
-  color = gravest(blames)
+fn Route.trunk(self, blame: RuleBlame) -> Stretch {
+  color = blame.gravest()
   var trunk = Stretch { left: @from.x, right: @from.x }
   for at, tip in @to {
-    if blames[at] == color {
+    if blame.branches[at] == color {
       trunk = Stretch { left: min(trunk.left, tip.x), right: max(trunk.right, tip.x) }
     }
   }
@@ -105,7 +105,7 @@ fn Route.trunk(self, blames: [Blame]) -> Stretch {
 }
 
 // Puts each number in the longest stretch of its trunk that no other route crosses.
-fn place_tags(edit routes: List<Route>, blames: [List<Blame>]) {
+fn place_tags(edit routes: List<Route>, rule_blames: [RuleBlame]) {
   var drops = List<Point>()
   for route in routes {
     for end in [route.from] + route.to { drops.push(Point { x: end.x, y: route.lane_y }) }
@@ -113,7 +113,7 @@ fn place_tags(edit routes: List<Route>, blames: [List<Blame>]) {
 
   drops.sort_by(drop => drop.x)
   for at, edit route in routes {
-    trunk = route.trunk(blames[at])
+    trunk = route.trunk(rule_blames[at])
     var start = trunk.left, longest = 0
     for drop in drops[drops.partition_point(each_drop => each_drop.x <= trunk.left)..] {
       if drop.x > trunk.right { break }

@@ -1,3 +1,4 @@
+import ./marks { Blame, blame_rules }
 import ./model
 import ./parse { parse }
 import ./tree { Node, lay_out }
@@ -7,7 +8,7 @@ fn is_under(point: Point, node: Node) -> Bool {
 }
 
 fn unblamed_routes(dish: Dish, tree: Tree) -> List<Route> {
-  route_rules(dish, tree, marks.blame_branches(dish, dish.clauses.map(_ => Blame.innocent)))
+  route_rules(dish, tree, blame_rules(dish, dish.clauses.map(_ => Blame.innocent)))
 }
 
 fn ends_of(route: Route) -> List<Point> { [route.from] + route.to }
