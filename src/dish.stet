@@ -31,12 +31,10 @@ pub table Demand | kind: RuleKind {
 
 pub type Item = option(Size) | any_of(group: Size)
 
-pub data Rule {
-  subject: Size,
-  demand: Demand,
-  items: List<Item>,
-  as_written: Text? = none,  // This is only kept for a list whose usual wording would be misread.
-}
+// How the diagram words a rule. It's as written only if the usual wording would be misread.
+pub type Wording = usual | as_written(Text)
+
+pub data Rule { subject: Size, demand: Demand, items: List<Item>, wording: Wording = :usual }
 
 // A part of a rule that's solved and blamed by itself. An order with the subject needs at least one
 // of the targets, or excludes them all.

@@ -4,7 +4,7 @@ import ./analysis { Analysis, Span }
 import ./dish { Dish, Group }
 import ./extremes { Extreme }
 import ./marks { caption_of }
-import ./shapes { box, tag, wording }
+import ./shapes { box, box_label, tag }
 import ./tree { Node, Tree, dish_font, group_font, option_font, stem_height }
 import ./verdict { Verdict }
 
@@ -18,7 +18,7 @@ pub fn draw_tree(dish: Dish, analysis: Analysis, tree: Tree) -> List<Html> {
     parts.push(draw_group(group, analysis.spans[at], tree.groups[at], tree))
   }
 
-  parts.push("<g class='dish'>{box(tree.root, 10)}{wording(tree.root, dish_font)}</g>\n")
+  parts.push("<g class='dish'>{box(tree.root, 10)}{box_label(tree.root, dish_font)}</g>\n")
   for at, option in tree.options {
     parts.push(draw_option(option.node, analysis.findings[at].verdict))
   }
@@ -27,7 +27,7 @@ pub fn draw_tree(dish: Dish, analysis: Analysis, tree: Tree) -> List<Html> {
 }
 
 fn draw_option(node: Node, verdict: Verdict) -> Html {
-  words = wording(node, option_font, caption_of(verdict))
+  words = box_label(node, option_font, caption_of(verdict))
   "<g class='option {verdict}'>{marked_box(node, verdict)}{words}</g>\n"
 }
 
@@ -52,7 +52,7 @@ fn draw_group(group: Group, span: Span, node: Node, tree: Tree) -> Html {
   allows_several = (if span.most is :exactly(most) { most } else { group.most_as_written() }) > 1
   fan = draw_arc(x, y, angles[0], angles[angles.size - 1], allows_several)
   """
-    <g class="group">{fan}<path class="branch" d="{branches}"/>{box(node, 12)}{wording(node, group_font, group.limits_text())}<g class="picks {style}">{tag(text, x, y + picks_drop)}</g></g>
+    <g class="group">{fan}<path class="branch" d="{branches}"/>{box(node, 12)}{box_label(node, group_font, group.limits_text())}<g class="picks {style}">{tag(text, x, y + picks_drop)}</g></g>
 
     """
 }

@@ -1,26 +1,21 @@
 // Puts the findings into words.
 import ./analysis { Analysis, Finding }
-import ./dish { Clause, Dish, Rule }
+import ./dish { Clause, Dish }
 import ./names { Names }
 import ./orders { Cause }
 import ./verdict { Verdict }
-import ./wording { listed, rule_text }
+import ./wording { branch_text, listed, rule_text }
 
 pub data Entry { verdict: Verdict, heading: Text, details: List<Text> = [] }
 
 // A reason with more causes than this gives its rules by number alone.
 const max_spelled_out = 8
 
-// Gives a rule that's blamed whole, or else one branch as if it were a rule of its own.
+// Gives a rule that's blamed whole, or else one branch, with the rule's number.
 fn clause_text(clause: Clause, dish: Dish, names: Names) -> Text {
   rule = dish.rules[clause.rule]
-  blamed = if rule.demand == :one_of {
-    rule
-  } else {
-    Rule { ..rule, items: [:option(clause.targets[0])], as_written: none }
-  }
-
-  "{rule_text(blamed, names)} (rule {clause.rule + 1})"
+  blamed = if rule.demand == :one_of { rule_text(rule, names) } else { branch_text(clause, names) }
+  "{blamed} (rule {clause.rule + 1})"
 }
 
 // Returns the most serious entries first. Options that have the same explanation share an entry.

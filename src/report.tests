@@ -1,4 +1,5 @@
 import ./analysis { analyze }
+import ./dish { Rule }
 import ./explain { Explanation }
 import ./helpers { example_text }
 import ./model

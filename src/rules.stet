@@ -1,6 +1,6 @@
 // Reads a rule from its line, once the dish's options and groups are known.
 import unicode
-import ./dish { Demand, Dish, Item, Rule, RuleKind, links_others }
+import ./dish { Demand, Dish, Item, Rule, RuleKind, Wording, links_others }
 import ./invisible
 import ./lists { Split, Splitter, after_any, is_list }
 import ./mistake { Problem }
@@ -21,7 +21,7 @@ pub fn read_rule(content: Str, dish: Dish, splitter: Splitter) -> Rule {
   }
 
   var rule = parse_rule(content, dish, splitter)
-  rule.as_written = wording_to_keep(rule, content, dish, splitter)
+  rule.wording = choose_wording(rule, content, dish, splitter)
   rule
 }
 
@@ -40,15 +40,16 @@ fn parse_rule(content: Str, dish: Dish, splitter: Splitter) -> Rule {
   Rule { subject, demand, items }
 }
 
-// Returns the rule's line, with single spaces, if it's a list whose usual wording would be refused
-// or read as another rule. For example, "Salt and Pepper" may be an option of its own.
-fn wording_to_keep(rule: Rule, content: Str, dish: Dish, splitter: Splitter) -> Text? {
-  if rule.items is [:option(_)] { return none }
+// A list keeps its line, with single spaces, if its usual wording would be refused or read as
+// another rule. For example, "Salt and Pepper" may be an option of its own.
+fn choose_wording(rule: Rule, content: Str, dish: Dish, splitter: Splitter) -> Wording {
+  if rule.items is [:option(_)] { return :usual }
   (written, usual) = (tidy(content), usual_wording(rule, splitter.names))
-  if usual == written { return none }
+  if usual == written { return :usual }
 
-  read_back = parse_rule(usual, dish, splitter) catch _ { return written }
-  if read_back == rule or dish.is_same_rule(rule, read_back) { none } else { written }
+  read_back = parse_rule(usual, dish, splitter) catch _ { return :as_written(written) }
+  is_same = read_back == rule or dish.is_same_rule(rule, read_back)
+  if is_same { :usual } else { :as_written(written) }
 }
 
 fn parse_items(text: Str, splitter: Splitter) -> (List<Item>, Split) {

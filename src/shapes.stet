@@ -24,7 +24,7 @@ pub fn box(node: Node, radius: Int) -> Html {
 }
 
 // Draws the node's name in the middle of its box, with the caption below unless that's empty.
-pub fn wording(node: Node, font: Font, caption: Str = "") -> Html {
+pub fn box_label(node: Node, font: Font, caption: Str = "") -> Html {
   caption_height = if caption.is_empty() { 0 } else { caption_font.line_height() }
   var y = node.y + (node.height - node.lines.size * font.line_height() - caption_height) / 2
   var drawn: Html = ""

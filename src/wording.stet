@@ -1,9 +1,17 @@
 // Puts rules and lists into words.
-import ./dish { Rule }
+import ./dish { Clause, Rule }
 import ./names { Names }
 
 pub fn rule_text(rule: Rule, names: Names) -> Text {
-  rule.as_written else usual_wording(rule, names)
+  match rule.wording {
+    :usual => usual_wording(rule, names)
+    :as_written(text) => text
+  }
+}
+
+// Words one branch of an "and" or `excludes` list, as if it were a rule of its own.
+pub fn branch_text(clause: Clause, names: Names) -> Text {
+  "{names.option(clause.subject)} {clause.kind} {names.option(clause.targets[0])}"
 }
 
 pub fn usual_wording(rule: Rule, names: Names) -> Text {
