@@ -150,6 +150,8 @@ pub fn Dish.is_choice(self, rule: Rule) -> Bool {
 
 pub fn Dish.has_choice(self) -> Bool { @rules.any(rule => @is_choice(rule)) }
 
+// Whether the rule excludes several options. Its link then starts with a circle, and the key says
+// why.
 pub fn Dish.is_branching_exclusion(self, rule: Rule) -> Bool {
   rule.demand == :none_of and @targets(rule).size > 1
 }

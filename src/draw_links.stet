@@ -1,6 +1,6 @@
 // Draws the rules, as links beneath the tree.
 import markup
-import ./dish { Dish, RuleKind }
+import ./dish { Dish, Rule, RuleKind }
 import ./marks { RuleBlame }
 import ./routes { Point, Route }
 import ./shapes { link_tags }
@@ -13,12 +13,21 @@ pub fn draw_links(dish: Dish, routes: [Route], rule_blames: [RuleBlame]) -> List
   lowest_first.map(at => {
     rule = dish.rules[at]
     tags = link_tags(at + 1, dish.is_choice(rule), routes[at].tag_x, routes[at].lane_y)
-    draw_link(tags, rule.demand.kind, rule_blames[at], routes[at])
+    start = start_of(rule, dish, routes[at].from)
+    draw_link(tags, start, rule.demand.kind, rule_blames[at], routes[at])
   })
 }
 
+// Returns the outline of a link's end at its subject.
+fn start_of(rule: Rule, dish: Dish, at: Point) -> Text {
+  match rule.demand.kind {
+    :needs => dot(at)
+    :excludes => if dish.is_branching_exclusion(rule) { circle(at) } else { bar(at) }
+  }
+}
+
 // The gravest branch is painted last, with the tags, and the gap is painted under them all.
-fn draw_link(tags: Html, kind: RuleKind, blame: RuleBlame, route: Route) -> Html {
+fn draw_link(tags: Html, start: Str, kind: RuleKind, blame: RuleBlame, route: Route) -> Html {
   Route { from, to, lane_y, .. } = route
   gravest_first = List
     .filled_by(to.size, at => at)
@@ -26,9 +35,9 @@ fn draw_link(tags: Html, kind: RuleKind, blame: RuleBlame, route: Route) -> Html
   paths = wire_paths(from, gravest_first.map(at => to[at]), lane_y)
   var branches = List<Html>()
   for rank, at in reverse gravest_first {
-    (start, end) = match kind {
-      :needs => (dot(from), arrowhead(to[at]))
-      :excludes => (if to.size > 1 { circle(from) } else { bar(from) }, bar(to[at]))
+    end = match kind {
+      :needs => arrowhead(to[at])
+      :excludes => bar(to[at])
     }
 
     gap: Html = if rank == to.size - 1 { path("gap", gap_path(route)) } else { "" }

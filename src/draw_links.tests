@@ -6,6 +6,7 @@ test "a stretch that branches share is drawn once, by the gravest of them" {
   link = read_svg(
     draw_link(
       link_tags(1, false, 150, 50),
+      dot(route.from),
       :needs,
       RuleBlame { branches: [:suspected, :innocent, :forbids, :forces] },
       route,
