@@ -82,7 +82,6 @@ pub spec fn Analysis.describes(self, dish: Dish) -> Bool {
 }
 
 pub fn analyze(dish: Dish, steps: Size) -> Analysis {
-  require dish.options.all(option => option.group < dish.groups.size)
   proved require is_consistent(dish)
   claim result.describes(dish)
 

@@ -29,6 +29,8 @@ type WouldOverwrite {}
 
 fn save_diagram(options: Options, svg: Str) {
   if options.out?.path() is some(output) {
+    // The input may be a named pipe, which `holds_dish` doesn't read. Writing to it would wait
+    // forever.
     is_input = options.file?.path() is some(file) and io.is_same_file(file, output)
     if is_input or holds_dish(output) { fail WouldOverwrite {} }
   }

@@ -166,8 +166,15 @@ fn group_limit(group: Group) -> Limit {
 fn nesting_limit(group: Group) -> Limit {
   claim every order: List<Bool> { meets(order, result) == is_nested(order, group) }
 
-  owner = group.owner else return between(0, 0, [])
+  owner = group.owner else return no_limit()
   Limit { when: :left_out(owner), options: group.options, least: 0, most: 0 }
+}
+
+// Every order meets this, since it always has 0 picks from an empty list.
+fn no_limit() -> Limit {
+  claim every order: List<Bool> { meets(order, result) }
+
+  between(0, 0, [])
 }
 
 // The rest of this module makes the limits for questions.
@@ -191,5 +198,5 @@ pub fn without(option: Size) -> Limit {
 pub fn offering(group: Group) -> Limit {
   claim every order: List<Bool> { meets(order, result) == is_offered(order, group) }
 
-  if group.owner is some(owner) { including(owner) } else { between(0, 0, []) }
+  if group.owner is some(owner) { including(owner) } else { no_limit() }
 }

@@ -39,7 +39,8 @@ fn plug_in(dish: Dish, tree: Tree) -> List<Route> {
     (some(first), some(last)) = (options.min(), options.max()) else panic("a rule has a subject")
     for index, option in options {
       other = if option - first > last - option { first } else { last }
-      ends[option].push(End { rule: at, branch: Size.of(index - 1), other })
+      branch: Size? = if index == 0 { none } else { index - 1 }  // The subject comes first.
+      ends[option].push(End { rule: at, branch, other })
     }
 
     routes.push(Route { from: origin, to: List.filled(options.size - 1, origin), left: tree.width })

@@ -35,6 +35,13 @@ ln -s stew.dish stew.svg
 expect_exit 2 "$PROGRAM" soup.dish -o stew.svg
 expect_text stew.dish 'Dish: Stew'
 
+# A named pipe that gave the dish is refused too, though it holds nothing by then.
+mkfifo pipe.dish
+timeout 20 sh -c 'cat soup.dish > pipe.dish' &
+expect_exit 2 timeout 20 "$PROGRAM" pipe.dish -o pipe.dish
+expect_text err 'would overwrite'
+wait
+
 # Standard output can be named, whether it's a pipe or a file that's being added to.
 "$PROGRAM" soup.dish -o /dev/stdout | diff soup.svg -
 echo 'A log' > log
