@@ -59,16 +59,16 @@ fn kind_of(line: Line, above: Kind?, below: [Line], awkward_names: [AwkwardName]
   }
 }
 
-// Whether the comment ends like a heading, and has a line indented below it that isn't a comment.
+// Whether the comment ends like a heading, and the next line is indented below it. Comments that
+// are indented below it too don't count as that line.
 fn hides_heading(comment: Line, below: [Line]) -> Bool {
-  (_, some(limits)) = split_heading(comment.text) else return false
-  if parse_limits(limits) is none { return false }
-  for line in below {
-    if not is_deeper(line.indent, comment.indent) { return false }
-    if not line.is_comment { return true }
-  }
-
-  false
+  // The indents' sizes rule out most comments, and are much quicker to compare than their text.
+  next = below.find_where(line => not line.is_comment or line.indent.size <= comment.indent.size)
+    else return false
+  not below[next].is_comment
+    and split_heading(comment.text).1 is some(limits)
+    and parse_limits(limits) is not none
+    and below[..next + 1].all(line => is_deeper(line.indent, comment.indent))
 }
 
 // A line with "needs" or "excludes" is a rule, unless it looks like a heading, as "Dietary needs:
@@ -133,9 +133,9 @@ pub fn split_lines(text: Str) -> List<Text> {
 pub fn numbered_lines(all_lines: [Text]) -> List<Line> {
   var lines = List<Line>()
   for index, content in all_lines {
-    seen = unicode.trim(invisible.without_kept(content))
-    if seen.is_empty() { continue }
     (indent, text) = split_indent(content)
+    seen = invisible.without_kept(text)
+    if seen.is_empty() { continue }
     lines.push(Line { number: index + 1, indent, text, is_comment: is_comment(seen) })
   }
 

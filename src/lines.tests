@@ -74,6 +74,12 @@ test "a line with limits and options is a heading, even if it could be a rule" {
   expect dish.groups[1].name == "a excludes any Sides" and dish.rules.size == 1
 }
 
+test "a tab isn't deeper than a space, on the line below a comment or on a comment between them" {
+  below = each("\t\tb", "\t\t# A note\n  b")
+  expect kinds_in("Dish: D\n # H: pick 1\n{below}").map(((_, kind)) => kind)
+    == [:title, :option("b")]
+}
+
 test "a comment hides no heading without both valid limits and a deeper line next" {
   comment = each("# H: pick 2 to 1", "# H pick 1", " # H: pick 1", "# H: pick 1\n# A note")
   expect parse("Dish: D\nG: pick 1\n a\n{comment}\n b") == parse("Dish: D\nG: pick 1\n a\n b")
