@@ -50,7 +50,6 @@ There are none.
 - A list with nothing before or after a separator is refused with "a name is missing".
 
 ### Marks and reasons
-- If a dish has no valid order, every option is crossed out and none is unavoidable.
 - An option that a group's limits force or forbid alone is marked too, and no rule is blamed for it.
 - A rule that both forbids one option and forces another is red.
 - If a problem has several causes, each reason has no rule to spare, and reasons are added until
@@ -70,7 +69,6 @@ There are none.
   red or amber.
 
 ### Links and the list of rules
-- Rules are numbered from 1 in the order of the file.
 - A link's number, and its "or", stand between the left option and the nearest branch, on a side
   that has the number's color.
 - A rule that reaches only one option doesn't branch. So `Dip needs Egg or Egg` isn't labelled "or",
