@@ -81,8 +81,6 @@ pub fn Outline.close_levels_for(edit self, line: Line) {
   claim if succeeds { @is_sound() }
 
   while @levels.size > 1 and not is_deeper(line.indent, @levels[@levels.size - 1].indent) {
-    invariant @is_sound()
-
     @close_level()
   }
 }

@@ -51,8 +51,6 @@ fn read_outline(take outline: Outline, lines: [ClassifiedLine]) -> Dish {
   claim if succeeds { is_consistent(result) }
 
   for at, ClassifiedLine { line, kind } in lines {
-    invariant outline.is_sound()
-
     match kind {
       :heading(name, limits) => outline.add(line, name, limits)
       :option(name) => outline.add(line, name, none)
