@@ -101,7 +101,7 @@ If two options share a name, say which with a path, as in `Miso > Butter exclude
 
 - Items are separated by a comma, "and", "or", or a comma and then either word.
 - An item is an option or `any GROUP`. If groups share a name, say which with a path, as in
-  `any Miso > Heat`.
+  `any Miso > Extras`.
 - `any GROUP` means the options directly in that group, except the left option. So Plain may itself
   be a topping.
 - After `excludes`, all separators mean the same.
